@@ -1,0 +1,113 @@
+// Exact geometry for plans whose edges all have one length and run in the eight compass directions.
+// Nothing here rounds, so two copies of a corner are either the same point or different points.
+import vectors { Vec2, vec2 }
+
+// Counterclockwise from east, in steps of 45 degrees.
+pub table Direction | word: Str {
+  east              | "E"
+  northeast         | "NE"
+  north             | "N"
+  northwest         | "NW"
+  west              | "W"
+  southwest         | "SW"
+  south             | "S"
+  southeast         | "SE"
+}
+
+// The number `whole + roots * √2`.
+pub data Surd { whole: Int, roots: Int }
+
+pub fn Surd.is_below(self, other: Surd) -> Bool {
+  // This asks whether whole < roots * √2. Squaring both sides, with their signs, keeps the order.
+  whole = i128(@whole - other.whole)
+  roots = i128(other.roots - @roots)
+  signed_square(whole) < 2 * signed_square(roots)
+}
+
+fn signed_square(n: i128) -> i128 {
+  if n < 0 { -n * n } else { n * n }
+}
+
+// A sum of moves in four directions. No other sum reaches the same place, so `==` is exact. The
+// unit is half an edge, so that the center of a plan can be the middle of a cell.
+pub data Point { east: Int = 0, northeast: Int = 0, north: Int = 0, northwest: Int = 0 }
+
+pub const origin = Point {}
+
+// One edge in this direction.
+pub fn Direction.step(self) -> Point { Point { east: 2 }.turned(Int(self)) }
+
+pub fn Point.plus(self, other: Point) -> Point {
+  Point {
+    east: @east + other.east,
+    northeast: @northeast + other.northeast,
+    north: @north + other.north,
+    northwest: @northwest + other.northwest,
+  }
+}
+
+pub fn Point.minus(self, other: Point) -> Point { @plus(other.turned(4)) }
+
+// Both points have to be a whole number of edges from the origin.
+pub fn Point.halfway_to(self, other: Point) -> Point {
+  sum = @plus(other)
+  Point {
+    east: sum.east / 2,
+    northeast: sum.northeast / 2,
+    north: sum.north / 2,
+    northwest: sum.northwest / 2,
+  }
+}
+
+// Returns none unless `other` is exactly one edge away.
+pub fn Point.direction_to(self, other: Point) -> Direction? {
+  move = other.minus(self)
+  Direction.all.first_where(direction => direction.step() == move)
+}
+
+// Turns counterclockwise about the origin, by 45 degrees for each eighth.
+pub fn Point.turned(self, eighths: Int) -> Point {
+  claim result.squared_radius() == @squared_radius()
+
+  var point = self
+  for _ in 0..eighths.floor_mod(8) {
+    invariant point.squared_radius() == @squared_radius()
+
+    point = Point {
+      east: -point.northwest,
+      northeast: point.east,
+      north: point.northeast,
+      northwest: point.north,
+    }
+  }
+
+  point
+}
+
+// Swaps north and south.
+pub fn Point.flipped(self) -> Point {
+  claim result.squared_radius() == @squared_radius()
+
+  Point { east: @east, northeast: -@northwest, north: -@north, northwest: -@northeast }
+}
+
+// The square of the distance from the origin, in half edges.
+pub fn Point.squared_radius(self) -> Surd {
+  Surd {
+    whole: @east * @east + @northeast * @northeast + @north * @north + @northwest * @northwest,
+    roots: @east * @northeast + @northeast * @north + @north * @northwest - @northwest * @east,
+  }
+}
+
+pub fn Point.is_nearer_than(self, other: Point) -> Bool {
+  @squared_radius().is_below(other.squared_radius())
+}
+
+// The approximate position, in edges to the east and to the north.
+pub fn Point.position(self) -> Vec2<F64> {
+  diagonal = F64(0.5).sqrt()
+  vec2(
+    F64(@east) + diagonal * F64(@northeast - @northwest),
+    F64(@north) + diagonal * F64(@northeast + @northwest),
+  ).scale(0.5)
+}
