@@ -1,0 +1,173 @@
+// Reads the model maker's file, which describes one wedge of the plan. README.md gives the format.
+import ./lattice { Direction, Point }
+import ./symmetry { Axis, Folds, Symmetry }
+
+// Why a wedge can't be built, in words for the person who wrote it.
+pub data Refusal { message: Text }
+
+pub data NamedPoint { name: Text, at: Point }
+
+// The corners are indexes of points, and run counterclockwise.
+pub data Cell { line: Int, corners: [Int; 4] }
+
+pub type Slope = rising | level
+
+// `from` and `to` are indexes of points. A rising edge is higher at `to`.
+pub data Mark { line: Int, slope: Slope, from: Int, to: Int }
+
+// The points are measured from the center of the plan.
+pub data Wedge {
+  symmetry: Symmetry,
+  points: List<NamedPoint>,
+  cells: List<Cell>,
+  marks: List<Mark>,
+}
+
+pub fn Wedge.describe(self, cell: Cell) -> Text {
+  names = cell.corners.map(corner => @points[corner].name).join(" ")
+  "cell {names} (line {cell.line})"
+}
+
+type Outline = square | rhombus
+
+// What the lines so far have said.
+type Draft {
+  line: Int = 0,
+  folds: Folds? = none,
+  mirror: Axis? = none,
+  center: Point? = none,
+  points: List<NamedPoint> = [],
+  by_name: Map<Text, Int> = Map(),
+  by_place: Map<Point, Int> = Map(),
+  cells: List<Cell> = [],
+  marks: List<Mark> = [],
+}
+
+pub fn parse(text: Str) -> Wedge {
+  var draft = Draft {}
+  draft.add_point("O", lattice.origin)
+  for index, line in text.trim_prefix("\u{feff}").lines() {
+    draft.line = index + 1
+    words = line.cut('#').0.words().list()
+    if not words.is_empty() { draft.read_statement(words[0], words[1..]) }
+  }
+
+  folds = draft.folds else fail Refusal { message: "add a line such as \"symmetry 8\"" }
+  if draft.cells.is_empty() { fail Refusal { message: "there is no square or rhombus" } }
+  center = draft.center else lattice.origin
+  Wedge {
+    symmetry: Symmetry { folds, mirror: draft.mirror },
+    points: draft.points.map(point => NamedPoint { name: point.name, at: point.at.minus(center) }),
+    cells: draft.cells,
+    marks: draft.marks,
+  }
+}
+
+fn Draft.refusal(self, message: Str) -> Refusal { Refusal { message: "line {@line}: {message}" } }
+
+fn Draft.read_statement(edit self, keyword: Str, words: [Str]) {
+  match keyword {
+    "symmetry" => @read_symmetry(words)
+    "mirror" => @read_mirror(words)
+    "center" => @read_center(words)
+    "point" => @read_point(words)
+    "square" => @read_cell(:square, words)
+    "rhombus" => @read_cell(:rhombus, words)
+    "rise" => @read_marks(:rising, words)
+    "level" => @read_marks(:level, words)
+    else => fail @refusal(
+      "\"{keyword}\" isn't symmetry, mirror, center, point, square, rhombus, rise or level"
+    )
+  }
+}
+
+fn Draft.read_symmetry(edit self, words: [Str]) {
+  if @folds is not none { fail @refusal("the symmetry is already given") }
+  if words is [word] and word.to_int() is some(number) { @folds = Folds.of(number) }
+  if @folds is none { fail @refusal("the symmetry has to be 1, 2, 4 or 8") }
+}
+
+fn Draft.read_mirror(edit self, words: [Str]) {
+  if @mirror is not none { fail @refusal("the mirror is already given") }
+  if words is [word] {
+    @mirror = Axis.all.first_where(axis => axis.word == word or axis.opposite == word)
+  }
+
+  if @mirror is none {
+    fail @refusal("a mirror takes one direction, such as E, ENE or NE")
+  }
+}
+
+fn Draft.read_center(edit self, words: [Str]) {
+  if @center is not none { fail @refusal("the center is already given") }
+  [first, second] = words else fail @refusal("name the two points that the center is between")
+  @center = @points[@find(first)].at.halfway_to(@points[@find(second)].at)
+}
+
+fn Draft.read_point(edit self, words: [Str]) {
+  [name, "=", start, _, ..] = words else fail @refusal("write a point like \"point A = O E NE\"")
+  if not name.bytes.all(byte => byte.is_letter() or byte.is_digit() or byte == '_') {
+    fail @refusal("a point's name can only have the letters A to Z and a to z, digits and _")
+  }
+
+  var at = @points[@find(start)].at
+  for word in words[3..] {
+    direction = Direction.all.first_where(direction => direction.word == word)
+      else fail @refusal("\"{word}\" isn't E, NE, N, NW, W, SW, S or SE")
+    at = at.plus(direction.step())
+  }
+
+  @add_point(name, at)
+}
+
+fn Draft.add_point(edit self, name: Str, at: Point) {
+  if @by_name.has(name) { fail @refusal("there is already a point {name}") }
+  if @by_place.get(at) is some(other) {
+    fail @refusal("{name} is in the same place as {@points[other].name}")
+  }
+
+  @by_name[name] = @points.size
+  @by_place[at] = @points.size
+  @points.push(NamedPoint { name, at })
+}
+
+fn Draft.find(self, name: Str) -> Int {
+  @by_name.get(name) else fail @refusal("no earlier line gives a point {name}")
+}
+
+fn Draft.direction(self, from: Int, to: Int) -> Direction {
+  @points[from].at.direction_to(@points[to].at)
+    else fail @refusal("{@points[from].name} and {@points[to].name} aren't one edge apart")
+}
+
+fn Draft.read_cell(edit self, outline: Outline, words: [Str]) {
+  if words.size != 4 {
+    fail @refusal("a {outline.name} takes four corners, in order around it")
+  }
+
+  (a, b, c, d) = (@find(words[0]), @find(words[1]), @find(words[2]), @find(words[3]))
+
+  // Four equal sides always make a rhombus, unless they fold back on themselves.
+  sides = [@direction(a, b), @direction(b, c), @direction(c, d), @direction(d, a)]
+  if a == c or b == d {
+    fail @refusal("a {outline.name} takes four different corners")
+  }
+
+  turn = (Int(sides[1]) - Int(sides[0])).floor_mod(8)
+  actual: Outline = if turn is 2 | 6 { :square } else { :rhombus }
+  if actual != outline { fail @refusal("these corners make a {actual.name}") }
+
+  @cells.push(Cell { line: @line, corners: if turn < 4 { [a, b, c, d] } else { [a, d, c, b] } })
+}
+
+fn Draft.read_marks(edit self, slope: Slope, words: [Str]) {
+  if words.size < 2 {
+    fail @refusal("name two or more points, each one edge from the last")
+  }
+
+  for i in 1..words.size {
+    (from, to) = (@find(words[i - 1]), @find(words[i]))
+    _ = @direction(from, to)
+    @marks.push(Mark { line: @line, slope, from, to })
+  }
+}

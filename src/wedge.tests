@@ -1,0 +1,67 @@
+// Five lines, so that a sixth can try something.
+const start = """
+  symmetry 8  # A comment.
+  point A = O E
+  point B = O NE
+  point C = A NE
+  rhombus O A C B
+
+  """
+
+fn complaint(text: Str) -> Text {
+  _ = parse(text) catch refusal { return refusal.message }
+  "accepted"
+}
+
+test "a wedge has its symmetry, points, cells and marks" {
+  wedge = parse("\u{feff}{start}\r\nmirror WSW\r\nrise C A O\n\tlevel B C")
+  expect wedge.symmetry == Symmetry { folds: 8, mirror: :ene }
+  expect wedge.points[3] == NamedPoint { name: "C", at: Point { east: 2, northeast: 2 } }
+  expect wedge.cells == [Cell { line: 5, corners: [0, 1, 3, 2] }]
+  expect wedge.marks == [
+    Mark { line: 8, slope: :rising, from: 3, to: 1 },
+    Mark { line: 8, slope: :rising, from: 1, to: 0 },
+    Mark { line: 9, slope: :level, from: 2, to: 3 },
+  ]
+}
+
+test "corners that are given clockwise are put counterclockwise" {
+  wedge = parse("{start}rhombus O B C A")
+  expect wedge.describe(wedge.cells[1]) == "cell O A C B (line 6)"
+}
+
+test "points are measured from the center" {
+  wedge = parse("{start}center O C")
+  expect wedge.points[0].at == Point { east: -1, northeast: -1 }
+  expect wedge.points[1].at == Point { east: 1, northeast: -1 }
+}
+
+test "a mistake is refused with its line" {
+  (line, message) = each(
+    ("arch A", "\"arch\" isn't symmetry, mirror, center, point, square, rhombus, rise or level"),
+    ("symmetry 4", "the symmetry is already given"),
+    ("mirror up", "a mirror takes one direction, such as E, ENE or NE"),
+    ("center O", "name the two points that the center is between"),
+    ("point D = O", "write a point like \"point A = O E NE\""),
+    ("point <D> = O N", "a point's name can only have the letters A to Z and a to z, digits and _"),
+    ("point D = Z N", "no earlier line gives a point Z"),
+    ("point D = O NNE", "\"NNE\" isn't E, NE, N, NW, W, SW, S or SE"),
+    ("point A = O N", "there is already a point A"),
+    ("point D = B E", "D is in the same place as C"),
+    ("square O A C", "a square takes four corners, in order around it"),
+    ("square O A C B", "these corners make a rhombus"),
+    ("rhombus O A B C", "A and B aren't one edge apart"),
+    ("rhombus O A O B", "a rhombus takes four different corners"),
+    ("rhombus O A C A", "a rhombus takes four different corners"),
+    ("rise A", "name two or more points, each one edge from the last"),
+    ("level O C", "O and C aren't one edge apart"),
+    ("rise A A", "A and A aren't one edge apart"),
+  )
+  expect complaint("{start}{line}") == "line 6: {message}"
+}
+
+expect complaint("") == "add a line such as \"symmetry 8\""
+expect complaint("symmetry 4") == "there is no square or rhombus"
+expect complaint("symmetry 6") == "line 1: the symmetry has to be 1, 2, 4 or 8"
+expect complaint("mirror E\nmirror N") == "line 2: the mirror is already given"
+expect complaint("center O O\ncenter O O") == "line 2: the center is already given"
