@@ -103,6 +103,12 @@ pub fn Point.is_nearer_than(self, other: Point) -> Bool {
   @squared_radius().is_below(other.squared_radius())
 }
 
+// How far the point lies in this direction, in quarter edges.
+pub fn Point.reach(self, direction: Direction) -> Surd {
+  point = @turned(-Int(direction))
+  Surd { whole: 2 * point.east, roots: point.northeast - point.northwest }
+}
+
 // The approximate position, in edges to the east and to the north.
 pub fn Point.position(self) -> Vec2<F64> {
   diagonal = F64(0.5).sqrt()

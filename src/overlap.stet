@@ -1,0 +1,87 @@
+// Finds cells that don't fit together edge to edge.
+import ./lattice { Direction, Point, Surd }
+
+// `partial_edge` means that a corner of one cell is partway along an edge of the other.
+pub type Fault = overlap | partial_edge
+
+// `earlier` and `later` are indexes of cells.
+pub data Clash { fault: Fault, earlier: Int, later: Int }
+
+data Span { low: Surd, high: Surd }
+
+// Every side is at right angles to one of these, so a cell is just where its four spans cross.
+const axes: [Direction; 4] = [:east, :northeast, :north, :northwest]
+
+data Outline { corners: [Point; 4], spans: List<Span> }
+
+fn Outline.new(corners: [Point; 4]) -> Outline {
+  Outline { corners, spans: axes.map(axis => span_along(axis, corners)) }
+}
+
+fn span_along(axis: Direction, corners: [Point; 4]) -> Span {
+  var low = corners[0].reach(axis), high = low
+  for corner in corners {
+    reach = corner.reach(axis)
+    if reach.is_below(low) { low = reach }
+    if high.is_below(reach) { high = reach }
+  }
+
+  Span { low, high }
+}
+
+fn Outline.overlaps(self, other: Outline) -> Bool {
+  for i, span in @spans {
+    if not span.low.is_below(other.spans[i].high) { return false }
+    if not other.spans[i].low.is_below(span.high) { return false }
+  }
+
+  true
+}
+
+// Whether the point is in the cell or on its border, and isn't one of its corners.
+fn Outline.is_touched_by(self, point: Point) -> Bool {
+  for i, span in @spans {
+    reach = point.reach(axes[i])
+    if reach.is_below(span.low) or span.high.is_below(reach) { return false }
+  }
+
+  not @corners.has(point)
+}
+
+fn fault_between(a: Outline, b: Outline) -> Fault? {
+  if a.overlaps(b) { return :overlap }
+  is_touching = a.corners.any(corner => b.is_touched_by(corner))
+    or b.corners.any(corner => a.is_touched_by(corner))
+  if is_touching { :partial_edge } else { none }
+}
+
+// A cell is less than two edges across, so cells that touch are in the same or neighboring buckets.
+fn bucket_of(corners: [Point; 4]) -> (Int, Int) {
+  middle = corners[0].position().mix(corners[2].position(), 0.5)
+  column = (middle.x / 2).floor().to_int() else panic("a position fits in an Int")
+  row = (middle.y / 2).floor().to_int() else panic("a position fits in an Int")
+  (column, row)
+}
+
+// Each cell is given by its corners, in order around it.
+pub fn first_clash(cells: [[Point; 4]]) -> Clash? {
+  outlines = cells.map(corners => Outline(corners))
+  var buckets = Map<(Int, Int), List<Int>>()
+  for later, outline in outlines {
+    (column, row) = bucket_of(outline.corners)
+    for x in column - 1..=column + 1 {
+      for y in row - 1..=row + 1 {
+        nearby = buckets.get((x, y)) else continue
+        for earlier in nearby {
+          if fault_between(outlines[earlier], outline) is some(fault) {
+            return Clash { fault, earlier, later }
+          }
+        }
+      }
+    }
+
+    buckets.get_or_insert((column, row), []).push(later)
+  }
+
+  none
+}

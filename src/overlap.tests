@@ -1,0 +1,74 @@
+import vectors { Vec2 }
+
+type Angle = Int where 1 <= it <= 3
+
+fn cell(walk: [Direction], side: Direction, angle: Angle) -> [Point; 4] {
+  var start = lattice.origin
+  for direction in walk { start = start.plus(direction.step()) }
+  (u, v) = (side.step(), side.step().turned(angle))
+  [start, start.plus(u), start.plus(u).plus(v), start.plus(v)]
+}
+
+fn fault(a: [Point; 4], b: [Point; 4]) -> Fault? { first_clash([a, b])?.fault }
+
+test "cells may share a whole edge or a corner, and nothing else" {
+  square = cell([], :east, 2)
+  expect fault(square, cell([:east], :east, 2)) is none
+  expect fault(square, cell([:east, :north], :east, 1)) is none
+  expect fault(square, square) == :overlap
+  expect fault(square, cell([], :east, 1)) == :overlap
+
+  // This rhombus starts 0.41 of the way along the square's lower edge.
+  expect fault(square, cell([:northeast, :southeast, :west], :southeast, 1)) == :partial_edge
+}
+
+// The model works in floats, and cuts one cell by each side of the other.
+fn shared_area(a: [Vec2<F64>], b: [Vec2<F64>]) -> F64 {
+  var rest = copy a
+  for i, start in b {
+    side = b[(i + 1) % 4] - start
+    var kept = List<Vec2<F64>>()
+    for j, p in rest {
+      q = rest[(j + 1) % rest.size]
+      (p_depth, q_depth) = (side.cross(p - start), side.cross(q - start))
+      if p_depth >= 0 { kept.push(p) }
+      if p_depth * q_depth < 0 { kept.push(p.mix(q, p_depth / (p_depth - q_depth))) }
+    }
+
+    rest = kept
+  }
+
+  var area = 0.0
+  for j, p in rest { area += p.cross(rest[(j + 1) % rest.size]) / 2 }
+  area
+}
+
+fn has_corner_on_side(a: [Vec2<F64>], b: [Vec2<F64>]) -> Bool {
+  for corner in a {
+    for i, start in b {
+      (side, offset) = (b[(i + 1) % 4] - start, corner - start)
+      if side.cross(offset).abs() < 1e-9 and 1e-9 < side.dot(offset) < 1 - 1e-9 { return true }
+    }
+  }
+
+  false
+}
+
+fn modeled_fault(first: [Point; 4], second: [Point; 4]) -> Fault? {
+  (a, b) = (first.map(point => point.position()), second.map(point => point.position()))
+  if shared_area(a, b) > 1e-9 { return :overlap }
+  if has_corner_on_side(a, b) or has_corner_on_side(b, a) { :partial_edge } else { none }
+}
+
+test "every cell that starts three steps away is judged as the model judges it" {
+  first = cell([], each(Direction.east, Direction.southwest), each(1, 2))
+  for i in 0..512 {
+    walk = [Direction.all[i % 8], Direction.all[i / 8 % 8], Direction.all[i / 64]]
+    for side in Direction.all {
+      for angle in 1..=3 {
+        second = cell(walk, side, angle)
+        expect fault(first, second) == modeled_fault(first, second)
+      }
+    }
+  }
+}
