@@ -1,0 +1,165 @@
+// Repeats a wedge around the center, and joins the copies into one plan.
+import graph
+import ./lattice { Point }
+import ./overlap
+import ./symmetry { Motion }
+import ./wedge { Mark, Refusal, Slope, Wedge }
+
+// Vertices that are copies of each other have the same orbit.
+pub data Vertex { at: Point, orbit: Size }
+
+// The corners are indexes of vertices, and run counterclockwise. `source` is a cell of the wedge.
+pub data Cell { corners: [Int; 4], source: Int, is_original: Bool }
+
+// Where the wedge gives an edge: the line of its marking or else its cell, and its two points.
+pub data Source { line: Int, from: Int, to: Int }
+
+// `from` and `to` are indexes of vertices. An unmarked edge has no slope.
+pub data Edge { from: Size, to: Size, slope: Slope?, source: Source }
+
+pub data Plan {
+  wedge: Wedge,
+  vertices: List<Vertex> = [],
+  vertex_at: Map<Point, Size> = Map(),
+  orbit_count: Size = 0,
+  cells: List<Cell> = [],
+  edges: List<Edge> = [],  // An edge whose markings disagree is here once for each.
+  openings: Int = 0,       // Gaps that have cells all around them.
+}
+
+pub fn repeat(take wedge: Wedge) -> Plan {
+  motions = wedge.symmetry.motions()
+  var plan = Plan { wedge }
+  plan.add_vertices(motions)
+  plan.add_cells(motions)
+  plan.check_fit()
+  sides = plan.sides(motions)
+  plan.add_edges(sides, motions)
+  plan.check_joined()
+  plan.openings = 1 - plan.vertices.size + sides.size - plan.cells.size  // Euler's formula.
+  plan
+}
+
+pub fn Plan.corner_points(self, cell: Cell) -> [Point; 4] {
+  [a, b, c, d] = cell.corners
+  [@vertices[a].at, @vertices[b].at, @vertices[c].at, @vertices[d].at]
+}
+
+// Returns the vertex at a copy of one of the wedge's points, or none if no cell has a corner there.
+pub fn Plan.find_vertex(self, point: Int, motion: Motion = Motion {}) -> Size? {
+  @vertex_at.get(motion.apply(@wedge.points[point].at))
+}
+
+fn Plan.copy_corners(self, cell: wedge.Cell, motion: Motion) -> [Int; 4] {
+  corners = cell.corners.map(point => @find_vertex(point, motion) else panic("corners are placed"))
+  [corners[0], corners[1], corners[2], corners[3]]
+}
+
+fn Plan.add_vertices(edit self, motions: [Motion]) {
+  for point in @wedge.cells.flat_map(cell => cell.corners.map(corner => corner)) {
+    if @find_vertex(point) is not none { continue }
+    for motion in motions {
+      at = motion.apply(@wedge.points[point].at)
+      if @vertex_at.has(at) { continue }
+      @vertex_at[at] = @vertices.size
+      @vertices.push(Vertex { at, orbit: @orbit_count })
+    }
+
+    @orbit_count += 1
+  }
+}
+
+// A cell that lies across the wedge's border is a copy of itself, and is only added once.
+fn Plan.add_cells(edit self, motions: [Motion]) {
+  var seen = Set<List<Int>>()
+  for motion in motions {
+    for source, cell in @wedge.cells {
+      var corners = @copy_corners(cell, motion)
+      if motion.is_mirrored { corners.swap(1, 3) }
+      if seen.add(corners.sorted()) {
+        @cells.push(Cell { corners, source, is_original: motion == Motion {} })
+      }
+    }
+  }
+}
+
+fn Plan.describe(self, cell: Cell) -> Text {
+  original = @wedge.describe(@wedge.cells[cell.source])
+  if cell.is_original { original } else { "a copy of {original}" }
+}
+
+fn Plan.check_fit(self) {
+  clash = overlap.first_clash(@cells.map(cell => @corner_points(cell))) else return
+  (later, earlier) = (@describe(@cells[clash.later]), @describe(@cells[clash.earlier]))
+  message = match clash.fault {
+    :overlap => "{later} overlaps {earlier}"
+    :partial_edge => "{later} meets {earlier} partway along an edge"
+  }
+
+  fail Refusal { message }
+}
+
+fn unordered(a: Int, b: Int) -> (Int, Int) { (min(a, b), max(a, b)) }
+
+// Every side of every cell, as an unmarked edge, by its two ends.
+fn Plan.sides(self, motions: [Motion]) -> Map<(Int, Int), Edge> {
+  var sides = Map<(Int, Int), Edge>()
+  for motion in motions {
+    for cell in @wedge.cells {
+      corners = @copy_corners(cell, motion)
+      for i in 0..4 {
+        next = (i + 1) % 4
+        source = Source { line: cell.line, from: cell.corners[i], to: cell.corners[next] }
+        edge = Edge { from: corners[i], to: corners[next], slope: none, source }
+        _ = sides.get_or_insert(unordered(edge.from, edge.to), edge)
+      }
+    }
+  }
+
+  sides
+}
+
+fn Plan.copy_mark(self, mark: Mark, motion: Motion) -> Edge? {
+  Edge {
+    from: try @find_vertex(mark.from, motion),
+    to: try @find_vertex(mark.to, motion),
+    slope: mark.slope,
+    source: Source { line: mark.line, from: mark.from, to: mark.to },
+  }
+}
+
+fn Plan.add_edges(edit self, sides: Map<(Int, Int), Edge>, motions: [Motion]) {
+  var marked = Set<(Int, Int)>(), seen = Set<(Slope, (Int, Int))>()
+  for motion in motions {
+    for mark in @wedge.marks {
+      edge = @copy_mark(mark, motion) else fail @stray(mark)
+      ends = unordered(edge.from, edge.to)
+      if not sides.has(ends) { fail @stray(mark) }
+      marked.add(ends)
+      if seen.add((mark.slope, if mark.slope is :level { ends } else { (edge.from, edge.to) })) {
+        @edges.push(edge)
+      }
+    }
+  }
+
+  for ends, edge in sides {
+    if not marked.has(ends) { @edges.push(edge) }
+  }
+}
+
+fn Plan.stray(self, mark: Mark) -> Refusal {
+  (from, to) = (@wedge.points[mark.from].name, @wedge.points[mark.to].name)
+  Refusal { message: "line {mark.line}: no cell has an edge from {from} to {to}" }
+}
+
+// Nothing would relate the heights of two separate pieces.
+fn Plan.check_joined(self) {
+  var pieces = graph.UnionFind.new()
+  for edge in @edges { _ = pieces.union(edge.from, edge.to) }
+  first = @cells[0]
+  for cell in @cells {
+    if pieces.find(cell.corners[0]) != pieces.find(first.corners[0]) {
+      fail Refusal { message: "nothing joins {@describe(cell)} to {@describe(first)}" }
+    }
+  }
+}

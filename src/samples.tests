@@ -1,0 +1,32 @@
+// Small wedges that several modules' tests share. Each ends with a newline, so lines can be added.
+
+// Eight rhombuses around the center, and a square in each notch between them, in eight lines. B is
+// a copy of A, and D is a copy of C.
+pub const star = """
+  symmetry 8
+  point A = O E
+  point B = O NE
+  point C = A NE
+  point D = A SE
+  point F = C SE
+  rhombus O A C B
+  square A D F C
+
+  """
+
+// Three squares by three, in twelve lines. The center is the middle of a square.
+pub const grid = """
+  symmetry 4
+  point A = O E
+  point B = A N
+  point C = O N
+  point D = A E
+  point F = B E
+  point G = F N
+  point H = B N
+  center O B
+  square A D F B
+  square B F G H
+  square O A B C
+
+  """
