@@ -32,3 +32,38 @@ test "a falling loop has to be joined up, closed and falling" {
   expect not is_falling_loop([down, Bound { from: 2, to: 0, most: 0 }])
   expect not is_falling_loop([down]) and not is_falling_loop([])
 }
+
+// These join the four nodes in a row, as a plan's edges join its vertices.
+fn row() -> List<Bound> {
+  List.filled_by(3, node => node).flat_map(node => [
+    Bound { from: node, to: node + 1, most: 1 },
+    Bound { from: node + 1, to: node, most: 1 },
+  ])
+}
+
+type Wish = Int where -5 <= it <= 5
+
+test "ranges and choices agree with trying every height" (
+  small: List<SmallBound>,
+  wishes: [Wish; 4],
+) {
+  // Bounds that would make a contradiction are left out, since `solve` is never given one.
+  var bounds = row()
+  for bound in widen(small) {
+    if not solutions(bounds + [bound]).is_empty() { bounds.push(bound) }
+  }
+
+  all = solutions(bounds)
+  wanted: List<Height> = wishes.map(wish => wish)
+  solution = solve(bounds, 0, wanted)
+  expect all.has(solution.chosen)
+  for node in 0..4 {
+    expect solution.lowest[node] == all.map(heights => heights[node]).min()
+    expect solution.highest[node] == all.map(heights => heights[node]).max()
+    expect solution.chosen[node] <= max(wanted[node], solution.lowest[node])
+  }
+
+  if all.has(wanted) { expect solution.chosen == wanted }
+}
+
+expect solve(row(), 0, [0, 5, 1, 5]).chosen == [0, 1, 1, 2]
