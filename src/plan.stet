@@ -14,8 +14,11 @@ pub data Cell { corners: [Int; 4], source: Int, is_original: Bool }
 // Where the wedge gives an edge: the line of its marking or else its cell, and its two points.
 pub data Source { line: Int, from: Int, to: Int }
 
+// Whether an edge ends nearer to the center than it starts, farther from it, or neither.
+pub type Heading = inward | outward | sideways
+
 // `from` and `to` are indexes of vertices. An unmarked edge has no slope.
-pub data Edge { from: Size, to: Size, slope: Slope?, source: Source }
+pub data Edge { from: Size, to: Size, heading: Heading, slope: Slope?, source: Source }
 
 pub data Plan {
   wedge: Wedge,
@@ -101,6 +104,14 @@ fn Plan.check_fit(self) {
 
 fn unordered(a: Int, b: Int) -> (Int, Int) { (min(a, b), max(a, b)) }
 
+fn Plan.edge(self, from: Size, to: Size, slope: Slope?, source: Source) -> Edge {
+  (start, end) = (@vertices[from].at, @vertices[to].at)
+  var heading = Heading.sideways
+  if end.is_nearer_than(start) { heading = :inward }
+  if start.is_nearer_than(end) { heading = :outward }
+  Edge { from, to, heading, slope, source }
+}
+
 // Every side of every cell, as an unmarked edge, by its two ends.
 fn Plan.sides(self, motions: [Motion]) -> Map<(Int, Int), Edge> {
   var sides = Map<(Int, Int), Edge>()
@@ -110,7 +121,7 @@ fn Plan.sides(self, motions: [Motion]) -> Map<(Int, Int), Edge> {
       for i in 0..4 {
         next = (i + 1) % 4
         source = Source { line: cell.line, from: cell.corners[i], to: cell.corners[next] }
-        edge = Edge { from: corners[i], to: corners[next], slope: none, source }
+        edge = @edge(corners[i], corners[next], none, source)
         _ = sides.get_or_insert(unordered(edge.from, edge.to), edge)
       }
     }
@@ -120,12 +131,8 @@ fn Plan.sides(self, motions: [Motion]) -> Map<(Int, Int), Edge> {
 }
 
 fn Plan.copy_mark(self, mark: Mark, motion: Motion) -> Edge? {
-  Edge {
-    from: try @find_vertex(mark.from, motion),
-    to: try @find_vertex(mark.to, motion),
-    slope: mark.slope,
-    source: Source { line: mark.line, from: mark.from, to: mark.to },
-  }
+  (from, to) = (try @find_vertex(mark.from, motion), try @find_vertex(mark.to, motion))
+  @edge(from, to, mark.slope, Source { line: mark.line, from: mark.from, to: mark.to })
 }
 
 fn Plan.add_edges(edit self, sides: Map<(Int, Int), Edge>, motions: [Motion]) {

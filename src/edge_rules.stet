@@ -1,0 +1,129 @@
+// What each edge asks of the heights at its ends, and which edges contradict each other.
+import ./heights { Bound, Climb, Height }
+import ./plan { Edge, Plan }
+
+// Whether the edge is as the maker asked, if each orbit of the plan has this height.
+pub spec fn suits(plan: Plan, edge: Edge, by_orbit: [Height]) -> Bool {
+  from = plan.vertices.get(edge.from) else return false
+  to = plan.vertices.get(edge.to) else return false
+  if from.orbit >= by_orbit.size or to.orbit >= by_orbit.size { return false }
+  climb = by_orbit[to.orbit] - by_orbit[from.orbit]
+  match (edge.slope, edge.heading) {
+    (some(:rising), _) => climb == 1
+    (some(:level), _) => climb == 0
+    (none, :inward) => climb == 0 or climb == 1
+    (none, :outward) => climb == 0 or climb == -1
+    (none, :sideways) => -1 <= climb <= 1
+  }
+}
+
+pub spec fn suits_all(plan: Plan, edges: [Edge], by_orbit: [Height]) -> Bool {
+  every edge in edges { suits(plan, edge, by_orbit) }
+}
+
+// An edge, followed from its start to its end or the other way.
+pub data Crossing { edge: Edge, is_forward: Bool }
+
+fn Crossing.reversed(self) -> Crossing { Crossing { ..self, is_forward: not @is_forward } }
+
+// The most that it may climb.
+fn Crossing.most(self) -> Climb {
+  match @edge.slope {
+    some(:rising) => if @is_forward { 1 } else { -1 }
+    some(:level) => 0
+    none => if @edge.heading == (if @is_forward { :outward } else { :inward }) { 0 } else { 1 }
+  }
+}
+
+fn Crossing.bound(self, plan: Plan) -> Bound {
+  (start, end) = (plan.vertices[@edge.from].orbit, plan.vertices[@edge.to].orbit)
+  (from, to) = if @is_forward { (start, end) } else { (end, start) }
+  Bound { from, to, most: @most() }
+}
+
+// Two bounds for each edge, which are forward along it and then back.
+pub fn bounds_of(plan: Plan, edges: [Edge]) -> List<Bound> {
+  claim every by_orbit: [Height] {
+    heights.all_hold(result, by_orbit) == suits_all(plan, edges, by_orbit)
+  }
+
+  var bounds = List<Bound>()
+  for edge in edges {
+    bounds.push(Crossing { edge, is_forward: true }.bound(plan))
+    bounds.push(Crossing { edge, is_forward: false }.bound(plan))
+  }
+
+  bounds
+}
+
+// Returns a loop of some of these edges that would have to end lower than it began.
+fn conflict_among(plan: Plan, edges: [Edge]) -> List<Crossing>? {
+  claim if result is some(conflict) { is_impossible(plan, conflict) }
+
+  indexes = try heights.find_contradiction(plan.orbit_count, bounds_of(plan, edges))
+  conflict = indexes.map(index => Crossing { edge: edges[index / 2], is_forward: index % 2 == 0 })
+  if not heights.is_falling_loop(conflict.map(crossing => crossing.bound(plan))) {
+    panic("the edges that were found don't contradict each other")
+  }
+
+  conflict
+}
+
+spec fn is_impossible(plan: Plan, conflict: [Crossing]) -> Bool {
+  every by_orbit: [Height] {
+    any crossing in conflict { not suits(plan, crossing.edge, by_orbit) }
+  }
+}
+
+// Unmarked edges are only blamed if the markings alone could all hold.
+pub fn find_conflict(plan: Plan) -> List<Crossing>? {
+  claim if result is some(conflict) { is_impossible(plan, conflict) }
+
+  conflict_among(plan, plan.edges.filter(edge => edge.slope is not none))
+    else conflict_among(plan, plan.edges)
+}
+
+// The place in a loop where the earliest line of rises begins.
+fn first_rise(steps: [Crossing]) -> Size {
+  var keys = List<(Bool, Int, Bool)>()
+  for i, step in steps {
+    line = step.edge.source.line
+    is_rise = step.edge.slope == :rising and step.is_forward
+    is_continued = steps[(i - 1).floor_mod(steps.size)].edge.source.line == line
+    keys.push((not is_rise, line, is_continued))
+  }
+
+  keys.find_min_by(key => key) else panic("a loop has an edge")
+}
+
+// Walks the loop backward, so that it reads as a climb.
+pub fn explain(plan: Plan, conflict: [Crossing]) -> Text {
+  steps = conflict.reversed().map(crossing => crossing.reversed())
+  first = first_rise(steps)
+  walk = steps[first..] + steps[..first]
+
+  var text = "contradictory markings: these edges would put {walk[0].names(plan).0} above itself"
+  for i, step in walk {
+    (from, to) = step.names(plan)
+    text.add("\n  line {step.edge.source.line}: {step.describe(from, to)}")
+    next = walk[(i + 1) % walk.size].names(plan).0
+    if next != to { text.add("\n  symmetry: {to} is as high as {next}") }
+  }
+
+  text
+}
+
+fn Crossing.names(self, plan: Plan) -> (Text, Text) {
+  (from, to) = (plan.wedge.points[@edge.source.from].name, plan.wedge.points[@edge.source.to].name)
+  if @is_forward { (from, to) } else { (to, from) }
+}
+
+fn Crossing.describe(self, from: Str, to: Str) -> Text {
+  can_drop = @reversed().most() > 0
+  match @edge.slope {
+    some(:rising) => if can_drop { "{from} drops to {to}" } else { "{from} rises to {to}" }
+    some(:level) => "{from} is level with {to}"
+    none if can_drop => "{from} to {to} is unmarked, so it drops one tier at most"
+    none => "{from} to {to} is unmarked and leads toward the center, so it can't drop"
+  }
+}

@@ -1,0 +1,61 @@
+import ./samples { star }
+import ./wedge
+
+fn verdict(marks: Str, cells: Str = star) -> Text {
+  whole = plan.repeat(wedge.parse("{cells}{marks}"))
+  conflict = find_conflict(whole) else return "accepted"
+  explain(whole, conflict).trim_prefix("contradictory markings: these edges would put ")
+}
+
+expect verdict("") == "accepted"
+expect verdict("rise F C A O") == "accepted"
+expect verdict("rise O A") == "accepted"  // The center hangs down.
+
+test "an edge can't be both rising and level" {
+  expect verdict("level F C\nrise F C") == """
+    F above itself
+      line 10: F rises to C
+      line 9: C is level with F
+    """
+}
+
+// With no symmetry, the cells are only related by the edge that they share.
+const lone = star.replace("symmetry 8", "symmetry 1")
+
+test "the rises around a cell have to cancel, and other markings aren't blamed" {
+  expect verdict("rise A O\nrise F C A\nrise D A\nlevel D F", lone) == """
+    F above itself
+      line 10: F rises to C
+      line 10: C rises to A
+      line 11: A drops to D
+      line 12: D is level with F
+    """
+}
+
+test "an unmarked edge is named if it would have to drop too far" {
+  expect verdict("rise F C A D", lone) == """
+    F above itself
+      line 9: F rises to C
+      line 9: C rises to A
+      line 9: A rises to D
+      line 8: D to F is unmarked, so it drops one tier at most
+    """
+}
+
+test "markings can contradict each other through the symmetry" {
+  expect verdict("rise A O\nlevel B O") == """
+    A above itself
+      line 9: A rises to O
+      line 10: O is level with B
+      symmetry: B is as high as A
+    """
+}
+
+test "an unmarked edge is named if it would have to drop toward the center" {
+  expect verdict("rise A C") == """
+    A above itself
+      line 9: A rises to C
+      line 7: C to B is unmarked and leads toward the center, so it can't drop
+      symmetry: B is as high as A
+    """
+}
