@@ -1,0 +1,89 @@
+// Gives every vertex of a plan its height.
+import ./edge_rules { suits_all }
+import ./heights { Height, Solution }
+import ./plan { Plan }
+import ./wedge { Refusal }
+
+// Free heights follow a cone that climbs this many tiers for each edge's length toward the center.
+const pitch = 1.2
+
+// `base` is the orbit of the corner that's farthest from the center. The solution is by orbit.
+pub type Vault { pub readonly plan: Plan, pub readonly base: Size, pub readonly solution: Solution }
+  claim is_allowed(@plan, @base, @solution.chosen)
+
+  // Each end of a height's range can really be reached, and nothing outside it can.
+  claim is_allowed(@plan, @base, @solution.lowest) and is_allowed(@plan, @base, @solution.highest)
+  claim every other: [Height] {
+    if is_allowed(@plan, @base, other) {
+      heights.is_under(@solution.lowest, other) and heights.is_under(other, @solution.highest)
+    }
+  }
+
+// Whether these heights put the base at 0, and make every edge as the maker asked.
+spec fn is_allowed(plan: Plan, base: Size, by_orbit: [Height]) -> Bool {
+  by_orbit.size == plan.orbit_count
+    and base < by_orbit.size
+    and by_orbit[base] == 0
+    and suits_all(plan, plan.edges, by_orbit)
+}
+
+pub fn raise(take plan: Plan) -> Vault {
+  claim if succeeds { identical(result.plan, old plan) }
+
+  // It only refuses markings that no heights could satisfy.
+  claim if fails {
+    every by_orbit: [Height] { not suits_all(old plan, old plan.edges, by_orbit) }
+  }
+
+  if edge_rules.find_conflict(plan) is some(conflict) {
+    fail Refusal { message: edge_rules.explain(plan, conflict) }
+  }
+
+  var outermost = plan.vertices[0]
+  for vertex in plan.vertices {
+    if outermost.at.is_nearer_than(vertex.at) { outermost = vertex }
+  }
+
+  wanted = cone(plan, outermost.at.position().length())
+  solution = heights.solve(edge_rules.bounds_of(plan, plan.edges), outermost.orbit, wanted)
+  Vault { plan, base: outermost.orbit, solution }
+}
+
+fn cone(plan: Plan, radius: F64) -> List<Height> {
+  claim result.size == plan.orbit_count
+
+  var wanted = List<Height>.filled(plan.orbit_count, 0)
+  for vertex in plan.vertices {
+    height = (pitch * (radius - vertex.at.position().length())).round()
+    wanted[vertex.orbit] = height.to_int() else panic("a height fits in an Int")
+  }
+
+  wanted
+}
+
+// A vertex's height in tiers, and the range that the markings leave it.
+pub data Elevation { height: Height, lowest: Height, highest: Height }
+
+pub fn Elevation.is_free(self) -> Bool { @lowest < @highest }
+
+pub fn Vault.elevation(self, vertex: Size) -> Elevation {
+  orbit = @plan.vertices[vertex].orbit
+  Elevation {
+    height: @solution.chosen[orbit],
+    lowest: @solution.lowest[orbit],
+    highest: @solution.highest[orbit],
+  }
+}
+
+// A height is called free exactly when the markings would allow another.
+pub proof fn free_means_another_is_allowed(vault: Vault, vertex: Size) {
+  require vertex < vault.plan.vertices.size
+
+  spec orbit = vault.plan.vertices[vertex].orbit
+
+  require orbit < vault.plan.orbit_count
+
+  claim vault.elevation(vertex).is_free() == any other: [Height] {
+    is_allowed(vault.plan, vault.base, other) and other[orbit] != vault.elevation(vertex).height
+  }
+}

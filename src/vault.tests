@@ -1,0 +1,89 @@
+import ./samples { grid, star }
+
+fn vault_of(text: Str) -> Vault { raise(plan.repeat(wedge.parse(text))) }
+
+// The elevation of each named point, in the order that they were given.
+fn elevations(vault: Vault) -> List<Elevation> {
+  List.filled_by(vault.plan.wedge.points.size, point => {
+    vault.elevation(vault.plan.find_vertex(point) else panic("every point is a corner"))
+  })
+}
+
+test "unmarked edges climb toward the center, and only the base is fixed" {
+  found = elevations(vault_of(star))
+  expect found.map(elevation => elevation.height) == [3, 2, 2, 1, 1, 0]
+  expect found.map(elevation => elevation.is_free()) == [true, true, true, true, true, false]
+}
+
+test "a height is inferred from markings that don't touch it" {
+  // The square climbs two tiers from F to A by way of C, so it has to by way of D.
+  lone = star.replace("symmetry 8", "symmetry 1")
+  expect elevations(vault_of("{lone}rise F C A"))[4]
+    == Elevation { height: 1, lowest: 1, highest: 1 }
+}
+
+test "a marking may make a point hang below the base" {
+  expect elevations(vault_of("{grid}rise B F G\nrise B H G"))[0].height == -2
+}
+
+// The model knows the star by hand. Its points are on four rings, counted from the center.
+const rings = [0, 1, 1, 2, 2, 3]
+
+// The star's five kinds of edge, each from its outer end to its inner one.
+table StarEdge | outer: Str | inner: Str | outer_ring: Int {
+  spoke        | "A"        | "O"        | 1
+  left_side    | "C"        | "B"        | 2
+  right_side   | "C"        | "A"        | 2
+  left_tip     | "F"        | "C"        | 3
+  right_tip    | "F"        | "D"        | 3
+}
+
+table Marking | fewest: Int | most: Int {
+  unmarked    | 0           | 1
+  level       | 0           | 0
+  inward      | 1           | 1
+  outward     | -1          | -1
+}
+
+fn modeled_solutions(markings: [Marking]) -> List<[Int; 4]> {
+  var found = List<[Int; 4]>()
+  for i in 0..7 * 7 * 7 {
+    by_ring = [i % 7 - 3, i / 7 % 7 - 3, i / 49 - 3, 0]
+    is_solution = StarEdge.all.all(edge => {
+      climb = by_ring[edge.outer_ring - 1] - by_ring[edge.outer_ring]
+      markings[Int(edge)].fewest <= climb <= markings[Int(edge)].most
+    })
+
+    if is_solution { found.push(by_ring) }
+  }
+
+  found
+}
+
+test "every way to mark the star agrees with trying every height" {
+  for combination in 0..1024 {
+    markings = StarEdge.all.map(edge => Marking.all[combination / 4.pow(Int(edge)) % 4])
+    lines = StarEdge.all.map(edge => match markings[Int(edge)] {
+      :unmarked => "# {edge.name}"
+      :level => "level {edge.outer} {edge.inner}"
+      :inward => "rise {edge.outer} {edge.inner}"
+      :outward => "rise {edge.inner} {edge.outer}"
+    })
+
+    text = star + lines.join("\n")
+    solutions = modeled_solutions(markings)
+    if solutions.is_empty() {
+      expect vault_of(text) fails Refusal { .. }
+      continue
+    }
+
+    found = elevations(vault_of(text))
+    expect solutions.any(
+      by_ring => rings.map(ring => by_ring[ring]) == found.map(each => each.height)
+    )
+    for point, ring in rings {
+      expect found[point].lowest == solutions.map(by_ring => by_ring[ring]).min()
+      expect found[point].highest == solutions.map(by_ring => by_ring[ring]).max()
+    }
+  }
+}
