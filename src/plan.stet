@@ -48,6 +48,14 @@ pub fn Plan.corner_points(self, cell: Cell) -> [Point; 4] {
   [@vertices[a].at, @vertices[b].at, @vertices[c].at, @vertices[d].at]
 }
 
+// The angle at the cell's first corner, in eighths of a turn.
+pub fn Plan.first_angle(self, cell: Cell) -> Int {
+  [corner, next, _, previous] = @corner_points(cell)
+  from = corner.direction_to(next) else panic("a side is one edge long")
+  to = corner.direction_to(previous) else panic("a side is one edge long")
+  (Int(to) - Int(from)).floor_mod(8)
+}
+
 // Returns the vertex at a copy of one of the wedge's points, or none if no cell has a corner there.
 pub fn Plan.find_vertex(self, point: Int, motion: Motion = Motion {}) -> Size? {
   @vertex_at.get(motion.apply(@wedge.points[point].at))

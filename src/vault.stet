@@ -1,7 +1,8 @@
-// Gives every vertex of a plan its height.
+// Gives every vertex of a plan its height, and every cell its parts.
 import ./edge_rules { suits_all }
 import ./heights { Height, Solution }
-import ./plan { Plan }
+import ./niches { Frame, Part }
+import ./plan { Cell, Plan }
 import ./wedge { Refusal }
 
 // Free heights follow a cone that climbs this many tiers for each edge's length toward the center.
@@ -86,4 +87,10 @@ pub proof fn free_means_another_is_allowed(vault: Vault, vertex: Size) {
   claim vault.elevation(vertex).is_free() == any other: [Height] {
     is_allowed(vault.plan, vault.base, other) and other[orbit] != vault.elevation(vertex).height
   }
+}
+
+pub fn Vault.parts(self, cell: Cell) -> List<Part> {
+  [a, b, c, d] = cell.corners
+  heights = [@elevation(a).height, @elevation(b).height, @elevation(c).height, @elevation(d).height]
+  Frame { heights, angle: @plan.first_angle(cell) }.parts()
 }

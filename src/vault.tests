@@ -45,6 +45,17 @@ table Marking | fewest: Int | most: Int {
   outward     | -1          | -1
 }
 
+fn marked_star(markings: [Marking]) -> Text {
+  lines = StarEdge.all.map(edge => match markings[Int(edge)] {
+    :unmarked => "# {edge.name}"
+    :level => "level {edge.outer} {edge.inner}"
+    :inward => "rise {edge.outer} {edge.inner}"
+    :outward => "rise {edge.inner} {edge.outer}"
+  })
+
+  star + lines.join("\n")
+}
+
 fn modeled_solutions(markings: [Marking]) -> List<[Int; 4]> {
   var found = List<[Int; 4]>()
   for i in 0..7 * 7 * 7 {
@@ -63,14 +74,7 @@ fn modeled_solutions(markings: [Marking]) -> List<[Int; 4]> {
 test "every way to mark the star agrees with trying every height" {
   for combination in 0..1024 {
     markings = StarEdge.all.map(edge => Marking.all[combination / 4.pow(Int(edge)) % 4])
-    lines = StarEdge.all.map(edge => match markings[Int(edge)] {
-      :unmarked => "# {edge.name}"
-      :level => "level {edge.outer} {edge.inner}"
-      :inward => "rise {edge.outer} {edge.inner}"
-      :outward => "rise {edge.inner} {edge.outer}"
-    })
-
-    text = star + lines.join("\n")
+    text = marked_star(markings)
     solutions = modeled_solutions(markings)
     if solutions.is_empty() {
       expect vault_of(text) fails Refusal { .. }
@@ -86,4 +90,42 @@ test "every way to mark the star agrees with trying every height" {
       expect found[point].highest == solutions.map(by_ring => by_ring[ring]).max()
     }
   }
+}
+
+fn codes(vault: Vault, cell: Cell) -> List<Text> {
+  vault.parts(cell).map(part => "{part.kind.code()}/{part.tier}").sorted()
+}
+
+test "the star's cells get the parts that its markings call for" {
+  vault = vault_of("{star}rise A O\nlevel A C B\nrise F C\nrise F D")
+  expect codes(vault, vault.plan.cells[0]) == ["N45/2"]
+  expect codes(vault, vault.plan.cells[1]) == ["B90/1"]
+}
+
+// Copies are found here from where the cells are, and not from the wedge's cell that they came
+// from.
+test "cells that the symmetry swaps have matching parts" (
+  markings: [Marking; 5],
+  is_mirrored: Bool,
+) {
+  text = marked_star(markings).replace("symmetry 8", "symmetry {each(4, 8)}")
+
+  // Some markings contradict each other, and make no vault.
+  vault = vault_of(if is_mirrored { "{text}\nmirror E" } else { text }) catch _ { return }
+  plan = vault.plan
+  for cell in plan.cells {
+    expect vault.parts(cell).sum(part => part.kind.form.halves) == 2
+    for motion in plan.wedge.symmetry.motions() {
+      place = Set.of(plan.corner_points(cell).map(corner => motion.apply(corner)))
+      image = plan.cells.first_where(other => Set.of(plan.corner_points(other)) == place)
+        else panic("the plan is symmetrical")
+      expected =
+        codes(vault, cell).map(code => if motion.is_mirrored { mirror_code(code) } else { code })
+      expect codes(vault, image) == expected
+    }
+  }
+}
+
+fn mirror_code(code: Str) -> Text {
+  if code.starts_with("C45") { code.replace("C45", "C135") } else { code.replace("C135", "C45") }
 }

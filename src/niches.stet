@@ -1,0 +1,105 @@
+// Picks the niche for a cell from its shape and the heights of its corners.
+import ./heights { Height }
+
+pub table Form | code: Str | title: Str     | halves: Int | description: Str {
+  niche        | "N"       | "niche"        | 2           | "a hood that closes at one high corner"
+  bracket      | "B"       | "bracket"      | 2           | "a fan that spreads from one low corner"
+  half_niche   | "HN"      | "half niche"   | 1           | "a niche cut off at the cell's diagonal"
+  half_bracket | "HB"      | "half bracket" | 1           | "a bracket cut off at the cell's diagonal"
+  cove         | "C"       | "cove"         | 2           | "a curve from one low edge to one high edge"
+  panel        | "P"       | "panel"        | 2           | "a flat ceiling"
+}
+
+// In eighths of a turn: 45, 90 or 135 degrees.
+pub type Angle = Int where 1 <= it <= 3
+
+pub type Corner = Int where 0 <= it <= 3
+
+// Parts of one kind come from one mold. The angle is that of the part's own corner.
+pub data Kind { form: Form, angle: Angle }
+
+pub fn Kind.code(self) -> Text { "{@form.code}{@angle * 45}" }
+
+// A part's own corner is the high one of a niche, the low one of a bracket, the sharp one of a
+// panel, and where a cove's low edge starts. Tier n lies between the heights n - 1 and n.
+pub data Part { kind: Kind, tier: Int, corner: Corner }
+
+// The corners run counterclockwise, and the angle is the first one's.
+pub data Frame { heights: [Height; 4], angle: Angle }
+
+// No side climbs more than one tier.
+pub spec fn is_buildable(frame: Frame) -> Bool {
+  [a, b, c, d] = frame.heights
+  -1 <= a - b <= 1 and -1 <= b - c <= 1 and -1 <= c - d <= 1 and -1 <= d - a <= 1
+}
+
+// The form that belongs to a corner, by how far the other three are above it. A saddle could be two
+// half niches, but those would leave a wall with no thickness hanging between them.
+table form_at(next: Int, opposite: Int, previous: Int) -> Form? {
+  -1 | -1     | -1 => :niche
+  -1 | -2     | -1 => :half_niche
+  1  | 1      | 1  => :bracket
+  1  | 0 or 2 | 1  => :half_bracket
+  0  | 1      | 1  => :cove
+  0  | 0      | 0  => :panel
+  _  | _      | _  => none
+}
+
+fn Frame.part_at(self, corner: Corner) -> Part? {
+  height = @heights[corner]
+  form = try form_at(
+    @heights[(corner + 1) % 4] - height,
+    @heights[(corner + 2) % 4] - height,
+    @heights[(corner + 3) % 4] - height,
+  )
+  angle = if corner % 2 == 0 { @angle } else { 4 - @angle }
+
+  // Every corner of a flat cell looks like a panel's, so only the first sharpest one is taken.
+  if form is :panel and corner != (if @angle == 3 { 1 } else { 0 }) { return none }
+  tier = if form is :bracket | :half_bracket | :cove { height + 1 } else { height }
+  Part { kind: Kind { form, angle }, tier, corner }
+}
+
+// One whole part, or two halves.
+pub fn Frame.parts(self) -> List<Part> {
+  claim if is_buildable(self) { covers_once(result) }
+
+  var parts = List<Part>()
+  if @part_at(0) is some(part) { parts.push(part) }
+  if @part_at(1) is some(part) { parts.push(part) }
+  if @part_at(2) is some(part) { parts.push(part) }
+  if @part_at(3) is some(part) { parts.push(part) }
+  parts
+}
+
+spec fn covers_once(parts: [Part]) -> Bool {
+  match parts {
+    [whole] => whole.kind.form.halves == 2
+    [a, b] => a.kind.form.halves == 1 and b.kind.form.halves == 1 and b.corner == a.corner + 2
+    else => false
+  }
+}
+
+spec fn has_part(parts: [Part], kind: Kind, tier: Int) -> Bool {
+  any part in parts { part.kind == kind and part.tier == tier }
+}
+
+// A turned copy of a cell may start at any corner, and gets the same parts.
+pub proof fn turned_cells_match(frame: Frame, turned: Frame) {
+  require turned.heights == [frame.heights[1], frame.heights[2], frame.heights[3], frame.heights[0]]
+  require turned.angle == 4 - frame.angle
+  claim turned.parts().size == frame.parts().size
+  claim every part in frame.parts() { has_part(turned.parts(), part.kind, part.tier) }
+}
+
+// So does a mirrored copy, except that a slanting cove slants the other way.
+pub proof fn mirrored_cells_match(frame: Frame, mirrored: Frame) {
+  require mirrored.heights
+    == [frame.heights[0], frame.heights[3], frame.heights[2], frame.heights[1]]
+  require mirrored.angle == frame.angle
+  claim mirrored.parts().size == frame.parts().size
+  claim every part in frame.parts() {
+    spec angle = if part.kind.form is :cove { 4 - part.kind.angle } else { part.kind.angle }
+    has_part(mirrored.parts(), Kind { ..part.kind, angle }, part.tier)
+  }
+}
