@@ -3,6 +3,7 @@ import ./edge_rules { suits_all }
 import ./heights { Height, Solution }
 import ./niches { Frame, Part }
 import ./plan { Cell, Plan }
+import ./tally { Tally }
 import ./wedge { Refusal }
 
 // Free heights follow a cone that climbs this many tiers for each edge's length toward the center.
@@ -94,3 +95,5 @@ pub fn Vault.parts(self, cell: Cell) -> List<Part> {
   heights = [@elevation(a).height, @elevation(b).height, @elevation(c).height, @elevation(d).height]
   Frame { heights, angle: @plan.first_angle(cell) }.parts()
 }
+
+pub fn Vault.tally(self) -> Tally { Tally(@plan.cells.flat_map(cell => @parts(cell))) }
