@@ -2,20 +2,41 @@
 import cli
 import io
 import ./plan
+import ./plan_drawing
 import ./report
+import ./sheet
 import ./vault
 import ./wedge { Refusal }
 
-// Builds a muqarnas vault from one wedge of its plan, and prints its parts and heights.
+// Builds a muqarnas vault from one wedge of its plan, draws it, and prints its parts and heights.
 data Options {
-  wedge: cli.File,  // the wedge's points, cells and markings
+  wedge: cli.File,   // the wedge's points, cells and markings
+  folder: cli.File,  // where to save plan.svg
 }
 
-Options is cli.Cli { wedge as "WEDGE" }
+Options is cli.Cli { wedge as "WEDGE", folder as "FOLDER" }
 
 fn build(options: Options) {
-  built = vault.raise(plan.repeat(wedge.parse(io.read_text(options.wedge.path()))))
-  io.write_stdout(report.write(built))
+  // Nothing is saved unless the wedge has made a vault.
+  claim before io.save(_, _, _) { vault.raise returned _ }
+
+  (input, folder) = (options.wedge.path(), options.folder.path())
+  built = vault.raise(plan.repeat(wedge.parse(io.read_text(input))))
+  tally = built.tally()
+  summary = report.summary(built, tally)
+  drawings = [("plan.svg", plan_drawing.draw(built))]
+  for (name, _) in drawings {
+    if io.is_same_file(input, "{folder}/{name}") {
+      fail Refusal { message: "saving {name} would overwrite the wedge" }
+    }
+  }
+
+  io.make_folders(folder)
+  for (name, picture) in drawings {
+    io.save("{folder}/{name}", sheet.compose(picture, summary, tally))
+  }
+
+  io.write_stdout(report.write(built, tally))
 }
 
 fn main() -> u8 {

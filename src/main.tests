@@ -1,5 +1,5 @@
 // These tests run the real main on a simulated machine.
-import server/scenarios { CommandResult, run_command, write_file }
+import server/scenarios { CommandResult, read_file, run_command, write_file }
 import ./samples { grid, star }
 
 fn with_wedge(text: Str, scene: fn()) {
@@ -29,13 +29,13 @@ test "it prints the parts by tier, and which heights were free" with scenarios {
       F  0  fixed
 
       """
-    expect run_command("in") == CommandResult { stdout }
+    expect run_command("in out") == CommandResult { stdout }
   })
 }
 
 test "a gap is reported, and a point that isn't a corner has no height" with scenarios {
   with_wedge("{grid.replace("square O A B C", "")}point Z = G E", () => {
-    stdout = run_command("in").stdout
+    stdout = run_command("in out").stdout
     expect stdout.starts_with("8 cells in 2 tiers, with 1 opening\n") and not stdout.contains("Z")
   })
 }
@@ -49,17 +49,37 @@ test "contradictory markings exit with 1, and name the edges" with scenarios {
         symmetry: B is as high as A
 
       """
-    expect run_command("in") == CommandResult { exit_code: 1, stderr }
+    expect run_command("in out") == CommandResult { exit_code: 1, stderr }
   })
 }
 
 test "a file or a command line that can't be read exits with 2" with scenarios {
   with_wedge(star, () => {
-    expect run_command("x")
+    expect run_command("x out")
       == CommandResult { exit_code: 2, stderr: "honeycomb: \"x\": no such file or folder\n" }
     write_file("binary", [u8(255), 254])
-    expect run_command("binary").exit_code == 2
+    expect run_command("binary out").exit_code == 2
     expect run_command("").exit_code == 2
     expect run_command("--help").stdout.contains("usage")
+  })
+}
+
+test "it saves the drawings, and a refused wedge leaves them alone" with scenarios {
+  with_wedge(star, () => {
+    expect run_command("in out").exit_code == 0
+    saved = read_file("out/plan.svg") else panic("the plan was saved")
+    expect saved.starts_with("<svg") and saved.contains("Parts by tier")
+    write_file("in", "{star}rise A B")
+    expect run_command("in out").exit_code == 1
+    expect read_file("out/plan.svg") == saved
+  })
+}
+
+test "it never saves over the wedge" with scenarios {
+  with_wedge(star, () => {
+    write_file("plan.svg", star)
+    stderr = "honeycomb: saving plan.svg would overwrite the wedge\n"
+    expect run_command("plan.svg .") == CommandResult { exit_code: 1, stderr }
+    expect read_file("plan.svg") == star
   })
 }

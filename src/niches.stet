@@ -24,6 +24,12 @@ pub fn Kind.code(self) -> Text { "{@form.code}{@angle * 45}" }
 // panel, and where a cove's low edge starts. Tier n lies between the heights n - 1 and n.
 pub data Part { kind: Kind, tier: Int, corner: Corner }
 
+// The cell's corners that the part covers, counterclockwise from its own.
+pub fn Part.corners(self) -> List<Corner> {
+  offsets: List<Int> = if @kind.form.halves == 2 { [0, 1, 2, 3] } else { [0, 1, 3] }
+  offsets.map(offset => (@corner + offset) % 4)
+}
+
 // The corners run counterclockwise, and the angle is the first one's.
 pub data Frame { heights: [Height; 4], angle: Angle }
 

@@ -3,8 +3,7 @@ import unicode { Align }
 import ./tally { Tally }
 import ./vault { Vault }
 
-pub fn write(vault: Vault) -> Text {
-  tally = vault.tally()
+pub fn write(vault: Vault, tally: Tally) -> Text {
   "{summary(vault, tally)}\n\n{parts_section(tally)}\n{heights_section(vault)}"
 }
 

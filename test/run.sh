@@ -25,14 +25,15 @@ point B = O NE
 point C = A NE
 rhombus O A C B
 END
-expect_exit 0 "$PROGRAM" star
+expect_exit 0 "$PROGRAM" star drawings
 expect_text out '8 cells in 2 tiers'
+expect_text drawings/plan.svg '</svg>'
 
 printf 'rise A O\nlevel B O\n' >> star
-expect_exit 1 "$PROGRAM" star
+expect_exit 1 "$PROGRAM" star drawings
 expect_text err 'line 6: A rises to O'
 
-expect_exit 2 "$PROGRAM" missing
+expect_exit 2 "$PROGRAM" missing drawings
 expect_text err 'no such file or folder'
 
 expect_exit 0 "$PROGRAM" --help
