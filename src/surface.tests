@@ -1,0 +1,47 @@
+import math { pi }
+import vectors { vec2 }
+import ./niches { Angle, Frame }
+
+fn outline(angle: Angle) -> List<Vec2<F64>> {
+  slant = vec2((F64(angle) * pi / 4).cos(), (F64(angle) * pi / 4).sin())
+  [vec2(0.0, 0.0), vec2(1.0, 0.0), vec2(1.0, 0.0) + slant, slant]
+}
+
+test "every cell's facets face the room, cover its floor once, and follow its sides" {
+  (b, c, d) = (each(-1..=1), each(-2..=2), each(-1..=1))
+  if (b - c).abs() > 1 or (c - d).abs() > 1 { return }
+  frame = Frame { heights: [0, b, c, d], angle: each(1, 2, 3) }
+  cell = outline(frame.angle)
+  all = frame.parts().flat_map(part => facets(part, cell))
+
+  var area = 0.0
+  for facet in all {
+    [p, q, r, s] = facet.corners
+    area += (r - p).xy().cross((s - q).xy()) / 2
+    expect facet.normal().z < 1e-9 and facet.normal().length() > 0.999
+  }
+
+  expect (area - cell[3].y).abs() < 1e-9
+
+  // The neighbor across a side follows the same points, so there is no gap. A bracket has no width
+  // until its ribs lean apart, so it starts at the top of their upright stretch.
+  for from in 0..4 {
+    is_foot =
+      frame.parts().any(part => part.corner == from and part.kind.form is :bracket | :half_bracket)
+    for to in [(from + 1) % 4, (from + 3) % 4] {
+      (low, high) = (frame.heights[from], frame.heights[to])
+      if low == high {
+        expect has_corner(all, Vec3.of(cell[from], F64(low) * tier_height))
+      }
+
+      if low < high {
+        spots = curve(high, cell[from], cell[to])
+        for spot in spots[if is_foot { 2 } else { 0 }..] { expect has_corner(all, spot) }
+      }
+    }
+  }
+}
+
+fn has_corner(all: [Facet], spot: Spot) -> Bool {
+  all.any(facet => facet.corners.any(corner => (corner - spot).length() < 1e-9))
+}
