@@ -6,12 +6,13 @@ import ./plan_drawing
 import ./report
 import ./sheet
 import ./vault
+import ./view
 import ./wedge { Refusal }
 
 // Builds a muqarnas vault from one wedge of its plan, draws it, and prints its parts and heights.
 data Options {
   wedge: cli.File,   // the wedge's points, cells and markings
-  folder: cli.File,  // where to save plan.svg
+  folder: cli.File,  // where to save plan.svg and view.svg
 }
 
 Options is cli.Cli { wedge as "WEDGE", folder as "FOLDER" }
@@ -24,7 +25,7 @@ fn build(options: Options) {
   built = vault.raise(plan.repeat(wedge.parse(io.read_text(input))))
   tally = built.tally()
   summary = report.summary(built, tally)
-  drawings = [("plan.svg", plan_drawing.draw(built))]
+  drawings = [("plan.svg", plan_drawing.draw(built)), ("view.svg", view.draw(built))]
   for (name, _) in drawings {
     if io.is_same_file(input, "{folder}/{name}") {
       fail Refusal { message: "saving {name} would overwrite the wedge" }

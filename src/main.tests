@@ -36,7 +36,7 @@ test "it prints the parts by tier, and which heights were free" with scenarios {
 test "a gap is reported, and a point that isn't a corner has no height" with scenarios {
   with_wedge("{grid.replace("square O A B C", "")}point Z = G E", () => {
     stdout = run_command("in out").stdout
-    expect stdout.starts_with("8 cells in 2 tiers, with 1 opening\n") and not stdout.contains("Z")
+    expect stdout.starts_with("8 cells in 1 tier, with 1 opening\n") and not stdout.contains("Z")
   })
 }
 
@@ -67,11 +67,12 @@ test "a file or a command line that can't be read exits with 2" with scenarios {
 test "it saves the drawings, and a refused wedge leaves them alone" with scenarios {
   with_wedge(star, () => {
     expect run_command("in out").exit_code == 0
-    saved = read_file("out/plan.svg") else panic("the plan was saved")
-    expect saved.starts_with("<svg") and saved.contains("Parts by tier")
-    write_file("in", "{star}rise A B")
+    saved = ["plan", "view"].map(name => read_file("out/{name}.svg") else panic("it was saved"))
+    expect saved.all(svg => svg.starts_with("<svg") and svg.contains("Parts by tier"))
+    expect saved[0].contains(">Plan<") and saved[1].contains(">View from below<")
+    write_file("in", "{star}rise A O B\nlevel A O")
     expect run_command("in out").exit_code == 1
-    expect read_file("out/plan.svg") == saved
+    expect read_file("out/plan.svg") == saved[0] and read_file("out/view.svg") == saved[1]
   })
 }
 

@@ -5,7 +5,7 @@ import ./niches { Form, Part }
 
 pub type Spot = Vec3<F64>
 
-pub const tier_height = 1.1
+pub const tier_height = 1.35
 
 // The curve of a rising edge, as (how far along it, how far up), both from 0 to 1. It starts as an
 // upright wall, and then leans over into half of a pointed arch.

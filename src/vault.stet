@@ -1,13 +1,11 @@
 // Gives every vertex of a plan its height, and every cell its parts.
+import ./choice
 import ./edge_rules { suits_all }
 import ./heights { Height, Solution }
 import ./niches { Frame, Part }
 import ./plan { Cell, Plan }
 import ./tally { Tally }
 import ./wedge { Refusal }
-
-// Free heights follow a cone that climbs this many tiers for each edge's length toward the center.
-const pitch = 1.2
 
 // `base` is the orbit of the corner that's farthest from the center. The solution is by orbit.
 pub type Vault { pub readonly plan: Plan, pub readonly base: Size, pub readonly solution: Solution }
@@ -46,21 +44,9 @@ pub fn raise(take plan: Plan) -> Vault {
     if outermost.at.is_nearer_than(vertex.at) { outermost = vertex }
   }
 
-  wanted = cone(plan, outermost.at.position().length())
-  solution = heights.solve(edge_rules.bounds_of(plan, plan.edges), outermost.orbit, wanted)
+  bounds = edge_rules.bounds_of(plan, plan.edges)
+  solution = heights.solve(bounds, outermost.orbit, choice.propose(plan, bounds, outermost.orbit))
   Vault { plan, base: outermost.orbit, solution }
-}
-
-fn cone(plan: Plan, radius: F64) -> List<Height> {
-  claim result.size == plan.orbit_count
-
-  var wanted = List<Height>.filled(plan.orbit_count, 0)
-  for vertex in plan.vertices {
-    height = (pitch * (radius - vertex.at.position().length())).round()
-    wanted[vertex.orbit] = height.to_int() else panic("a height fits in an Int")
-  }
-
-  wanted
 }
 
 // A vertex's height in tiers, and the range that the markings leave it.

@@ -11,7 +11,7 @@ fn elevations(vault: Vault) -> List<Elevation> {
 
 test "unmarked edges climb toward the center, and only the base is fixed" {
   found = elevations(vault_of(star))
-  expect found.map(elevation => elevation.height) == [3, 2, 2, 1, 1, 0]
+  expect found.map(elevation => elevation.height) == [1, 1, 1, 0, 0, 0]
   expect found.map(elevation => elevation.is_free()) == [true, true, true, true, true, false]
 }
 

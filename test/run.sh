@@ -26,8 +26,9 @@ point C = A NE
 rhombus O A C B
 END
 expect_exit 0 "$PROGRAM" star drawings
-expect_text out '8 cells in 2 tiers'
+expect_text out '8 cells in 1 tier'
 expect_text drawings/plan.svg '</svg>'
+expect_text drawings/view.svg '</svg>'
 
 printf 'rise A O\nlevel B O\n' >> star
 expect_exit 1 "$PROGRAM" star drawings

@@ -1,0 +1,133 @@
+// Draws the vault in perspective, as someone standing under it would see it.
+import markup
+import shading { Rgb }
+import vectors { Vec2, vec2, vec3 }
+import ./lattice
+import ./niches { Part }
+import ./plan { Plan }
+import ./sheet { Bounds, Picture, Pixel }
+import ./surface { Facet, Spot }
+import ./vault { Vault }
+
+const picture_size = 940.0
+const padding = 30.0
+
+// The eye is this far north of the middle, and this far below the lowest corner, as fractions of
+// the plan's width.
+const step_back = 0.4
+const depth = 0.8
+
+const plaster = shading.srgb(0xf4e9d4)
+const sunlight = shading.rgb(1.0, 0.9, 0.74)
+const shade = shading.rgb(0.24, 0.24, 0.3)
+const toward_sun: Spot = vec3(-0.66, 0.42, -0.62)
+
+// It looks up and to the south, so that east is on the right and north at the top, as in the plan.
+data Camera { eye: Spot, forward: Spot }
+
+fn Camera.under(corners: [Spot]) -> Camera {
+  bounds = Bounds(corners.map(corner => corner.xy()))
+  (middle, width) = (bounds.low.mix(bounds.high, 0.5), bounds.size().max_abs_component())
+  floor = corners.min_by(corner => corner.z) else panic("a vault has corners")
+  offset = vec3(0.0, step_back, -depth)
+  Camera {
+    eye: vec3(middle.x, middle.y, floor.z) + offset.scale(width),
+    forward: offset.scale(-1).normalize_or_zero(),
+  }
+}
+
+fn Camera.project(self, spot: Spot) -> Vec2<F64> {
+  ray = spot - @eye
+  down = vec3(0.0, -@forward.z, @forward.y)
+  vec2(ray.x, ray.dot(down)).scale(1 / ray.dot(@forward))
+}
+
+// The eighths of a turn that put most of the plan to the south, so that a half vault faces the eye.
+// It's 0 for a plan that goes all the way around.
+fn facing_turn(plan: Plan) -> Int {
+  var sum = lattice.origin, best = 0
+  for vertex in plan.vertices { sum = sum.plus(vertex.at) }
+  for eighths in 1..8 {
+    if sum.turned(eighths).reach(:north).is_below(sum.turned(best).reach(:north)) { best = eighths }
+  }
+
+  best
+}
+
+// Hoods are glazed in their tier's color and the rest is nearly bare, so that the niches stand out.
+// Less light reaches the top of a hood than its foot.
+fn color_of(part: Part, facet: Facet) -> Rgb {
+  is_hood = part.kind.form is :niche | :half_niche | :panel
+  paint = plaster.mix(sheet.tier_color(part.tier), if is_hood { 1 } else { 0.3 })
+  openness = if is_hood { 1.05 - 0.35 * facet.rise } else { 1 - 0.15 * facet.rise }
+  facing = (facet.normal().dot(toward_sun) + 0.25).clamp(0, 1.25) / 1.25
+  light = shade + sunlight.times(shading.gray(F32(0.95 * facing * facing)))
+  paint.times(light).times(shading.gray(F32(openness)))
+}
+
+data Patch { facet: Facet, color: Rgb }
+
+// The facets that face the eye, farthest first. Every line of sight climbs, so nothing can be
+// hidden by a higher layer.
+fn visible_patches(vault: Vault, corners: [Spot], eye: Spot) -> List<Patch> {
+  var patches = List<Patch>()
+  for cell in vault.plan.cells {
+    outline = cell.corners.map(corner => corners[corner].xy())
+    for part in vault.parts(cell) {
+      for facet in surface.facets(part, outline) {
+        if facet.normal().dot(eye - facet.middle()) > 0 {
+          patches.push(Patch { facet, color: color_of(part, facet) })
+        }
+      }
+    }
+  }
+
+  patches.sort_by(patch => (-patch.facet.layer, -(patch.facet.middle() - eye).length_squared()))
+  patches
+}
+
+fn corners_of(vault: Vault) -> List<Spot> {
+  turn = facing_turn(vault.plan)
+  List.filled_by(vault.plan.vertices.size, vertex => {
+    position = vault.plan.vertices[vertex].at.turned(turn).position()
+    vec3(position.x, position.y, F64(vault.elevation(vertex).height) * surface.tier_height)
+  })
+}
+
+pub fn draw(vault: Vault) -> Picture {
+  corners = corners_of(vault)
+  camera = Camera.under(corners)
+  patches = visible_patches(vault, corners, camera.eye)
+
+  // The curves bulge past the corners, so both are kept in the frame.
+  spots = corners + patches.flat_map(patch => patch.facet.corners.map(corner => corner))
+  bounds = Bounds(spots.map(spot => camera.project(spot)))
+  scale = (picture_size - 2 * padding) / bounds.size().max_abs_component()
+  lens = Lens { camera, scale, shift: vec2(padding, padding) - bounds.low.scale(scale) }
+  size = bounds.size().scale(scale) + vec2(padding, padding).scale(2)
+
+  shapes = patches.chunks_by(patch => patch.facet.layer).map(layer => draw_layer(layer, lens))
+  body: Html = """
+    <rect width="{sheet.number(size.x)}" height="{sheet.number(size.y)}" rx="8" fill="#171a24"/>
+    <g stroke-width="0.7" stroke-linejoin="round" stroke-linecap="round">{shapes}</g>
+    """
+  Picture { title: "View from below", size, body }
+}
+
+data Lens { camera: Camera, scale: F64, shift: Pixel }
+
+fn Lens.points(self, spots: [Spot]) -> Text {
+  sheet.points(spots.map(spot => @camera.project(spot).scale(@scale) + @shift))
+}
+
+// Each facet is outlined in its own color, or hairline cracks would show between them.
+fn draw_layer(patches: [Patch], lens: Lens) -> Html {
+  var facets = List<Html>(), seams = ""
+  for patch in patches {
+    (points, color) = (lens.points(patch.facet.corners), sheet.hex(patch.color))
+    facets.push("<polygon points='{points}' fill='{color}' stroke='{color}'/>\n")
+    for (from, to) in patch.facet.seams { seams.add("M{lens.points([from, to])}") }
+  }
+
+  "{facets}<path d='{seams}' fill='none' stroke='#3d2f22'/>\n"
+}

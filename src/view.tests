@@ -1,0 +1,54 @@
+import ./samples { grid, star }
+import ./wedge
+
+fn vault_of(text: Str) -> Vault { vault.raise(plan.repeat(wedge.parse(text))) }
+
+// How many times `ray` the eye is from the triangle, if it's in the way.
+fn distance_to(triangle: [Spot; 3], eye: Spot, ray: Spot) -> F64? {
+  [a, b, c] = triangle
+  normal = (b - a).cross(c - a)
+  if normal.dot(ray).abs() < 1e-9 { return none }
+  distance = normal.dot(a - eye) / normal.dot(ray)
+  hit = eye + ray.scale(distance)
+  is_inside = [(a, b), (b, c), (c, a)].all(((p, q)) => (q - p).cross(hit - p).dot(normal) > 1e-9)
+  if is_inside { distance } else { none }
+}
+
+test "no facet is painted over one that is in front of it" {
+  vault =
+    vault_of(each("{star}", "{star}rise F C\nlevel C A\nrise O A", "{grid}rise B F G\nrise B H G"))
+  corners = corners_of(vault)
+  eye = Camera.under(corners).eye
+  patches = visible_patches(vault, corners, eye)
+  expect patches.size > 30
+  for i, near in patches {
+    for later in patches[i + 1..] {
+      [a, b, c, d] = later.facet.corners
+      for triangle in [[a, b, c], [a, c, d]] {
+        if distance_to(triangle, eye, near.facet.middle() - eye) is some(distance) {
+          expect distance < 1
+        }
+      }
+    }
+  }
+}
+
+test "east is on the right and north at the top, and higher things are farther away" {
+  camera = Camera.under([vec3(-1.0, -1.0, 0.0), vec3(1.0, 1.0, 0.0)])
+  expect camera.project(vec3(0.0, 0.0, 0.0)).length() < 1e-9
+  expect camera.project(vec3(0.0, 1.0, 0.0)).y < 0
+  expect 0 < camera.project(vec3(1.0, 0.0, 1.0)).x < camera.project(vec3(1.0, 0.0, 0.0)).x
+}
+
+test "only a lopsided plan is turned to face the eye" {
+  expect facing_turn(vault_of(star).plan) == 0
+  expect facing_turn(vault_of("{star.replace("symmetry 8", "symmetry 1")}mirror E").plan) == 6
+}
+
+test "the same part is lighter on the side that faces the sun" {
+  part = Part { kind: niches.Kind { form: :cove, angle: 2 }, tier: 1, corner: 0 }
+  square = [vec2(0.0, 0.0), vec2(1.0, 0.0), vec2(1.0, 1.0), vec2(0.0, 1.0)]
+  facing_west = surface.facets(Part { ..part, corner: 1 }, square)[0]
+  facing_east = surface.facets(Part { ..part, corner: 3 }, square)[0]
+  expect color_of(part, facing_west).g > 2 * color_of(part, facing_east).g
+}
