@@ -84,3 +84,26 @@ test "it never saves over the wedge" with scenarios {
     expect read_file("plan.svg") == star
   })
 }
+
+const examples = embed "../examples/"
+
+test "every example but the contradiction makes a vault" with scenarios {
+  (name, contents) = examples[each(0..examples.size)]
+  with_wedge(contents.utf8_lossy(), () => {
+    expect run_command("in out").exit_code == if name == "contradiction.wedge" { 1 } else { 0 }
+  })
+}
+
+// Changes one word for another of the file's, which gets past the parser far more often than a
+// changed byte does.
+test "a damaged wedge is built or refused, and never crashes" (place: u16, other: u16)
+    with scenarios {
+  var words =
+    "{star}mirror E\ncenter O O\nrise F C\nlevel C A".replace("\n", " \n ").split(' ').list()
+  words[Int(place) % words.size] = words[Int(other) % words.size]
+  with_wedge(words.join(" "), () => {
+    outcome = run_command("in out")
+    expect outcome.exit_code is 0 | 1
+    expect (outcome.exit_code == 0) == (read_file("out/view.svg") is not none)
+  })
+}

@@ -129,3 +129,48 @@ test "cells that the symmetry swaps have matching parts" (
 fn mirror_code(code: Str) -> Text {
   if code.starts_with("C45") { code.replace("C45", "C135") } else { code.replace("C135", "C45") }
 }
+
+const room: [u8] = embed "../examples/room.wedge"
+
+// Marks edges of a real plan at random, and leaves out each marking that's refused. The result is
+// judged by positions and heights alone, so this covers the repeating and the headings too.
+test "every copy of a marking holds, and no other side drops toward the center" (
+  picks: [(u8, u8, Bool); 8],
+) {
+  var text = room.utf8_lossy()
+  given = wedge.parse(text)
+  for (cell, side, is_rising) in picks {
+    corners = given.cells[Int(cell) % given.cells.size].corners
+    from = given.points[corners[side % 4]].name
+    to = given.points[corners[(side % 4 + if side < 128 { 1 } else { 3 }) % 4]].name
+    longer = "{text}{if is_rising { "rise" } else { "level" }} {from} {to}\n"
+    _ = vault_of(longer) catch _ { continue }
+    text = longer
+  }
+
+  vault = vault_of(text)
+  plan = vault.plan
+  var marked = Set<(Int, Int)>()
+  for mark in plan.wedge.marks {
+    for motion in plan.wedge.symmetry.motions() {
+      from = plan.vertex_at[motion.apply(given.points[mark.from].at)]
+      to = plan.vertex_at[motion.apply(given.points[mark.to].at)]
+      expect climb(vault, from, to) == if mark.slope is :rising { 1 } else { 0 }
+      marked.extend([(Int(from), Int(to)), (Int(to), Int(from))])
+    }
+  }
+
+  for cell in plan.cells {
+    for i in 0..4 {
+      (from, to) = (cell.corners[i], cell.corners[(i + 1) % 4])
+      nearing =
+        plan.vertices[from].at.position().length() - plan.vertices[to].at.position().length()
+      expect climb(vault, from, to).abs() <= 1
+      expect marked.has((from, to)) or F64(climb(vault, from, to)) * nearing > -1e-9
+    }
+  }
+}
+
+fn climb(vault: Vault, from: Size, to: Size) -> Int {
+  vault.elevation(to).height - vault.elevation(from).height
+}

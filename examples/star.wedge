@@ -1,0 +1,14 @@
+# An eight-pointed star, with a square in each notch.
+symmetry 8
+
+point A = O E
+point B = O NE
+point C = A NE
+point D = A SE
+point F = C SE
+
+rhombus O A C B
+square A D F C
+
+rise F C
+level C A
