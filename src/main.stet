@@ -20,6 +20,7 @@ Options is cli.Cli { wedge as "WEDGE", folder as "FOLDER" }
 fn build(options: Options) {
   // Nothing is saved unless the wedge has made a vault.
   claim before io.save(_, _, _) { vault.raise returned _ }
+  claim never uses files except [files.read, io.make_folders, io.save]
 
   (input, folder) = (options.wedge.path(), options.folder.path())
   built = vault.raise(plan.repeat(wedge.parse(io.read_text(input))))
