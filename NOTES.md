@@ -9,7 +9,18 @@
 1. Every vertex has one whole-number height. An edge that I marked as rising climbs exactly one tier, and one that I marked as level stays level.
 2. An edge that I didn't mark is level or climbs one tier, and never drops toward the center.
 3. Symmetrical cells get matching niches, in the same tier.
-4. If my markings contradict each other, I'm told which edges are involved, and those edges really can't all hold. Markings that can hold are never refused.
+4. If my markings contradict each other, I'm told which edges are involved, and those edges really can't all hold. Markings that can hold along with rule 2 are never refused.
 5. A height is called free exactly when my markings would allow another.
 6. My cells never overlap, and the parts that are counted cover each cell exactly once.
 7. A wedge that's refused leaves my earlier drawings alone.
+
+## Other rules
+- If several corners are equally far from the center, heights are measured from the one that the cells mention first, and from its copies.
+- Tier n lies between the heights n - 1 and n, and a flat panel counts in the tier below it. So a point that's made to hang below the outermost corner has a negative height, and there can be a tier 0 or -1.
+- Each range is for one point by itself. Two free points can't always take any values from their ranges together.
+- The same file always gives the same vault, but the free heights may change if its cells are put in another order.
+- Only one contradiction is reported at a time. It names an unmarked edge only if the markings alone could all hold.
+- A cell or a marking that's given twice, or that's a copy of another, counts once. Two names for one place are refused.
+- A point needn't be a corner. One that isn't has no height, and isn't drawn.
+- A vault that doesn't go all the way around is turned in the view, so that its inside faces the eye. The plan always has north at the top.
+- Earlier drawings in the folder are replaced, one at a time. If the wedge's own file is one of them, it's refused.
