@@ -1,4 +1,4 @@
-import vectors { Vec2 }
+import ./ruler
 
 type Angle = Int where 1 <= it <= 3
 
@@ -22,42 +22,10 @@ test "cells may share a whole edge or a corner, and nothing else" {
   expect fault(square, cell([:northeast, :southeast, :west], :southeast, 1)) == :partial_edge
 }
 
-// The model works in floats, and cuts one cell by each side of the other.
-fn shared_area(a: [Vec2<F64>], b: [Vec2<F64>]) -> F64 {
-  var rest = copy a
-  for i, start in b {
-    side = b[(i + 1) % 4] - start
-    var kept = List<Vec2<F64>>()
-    for j, p in rest {
-      q = rest[(j + 1) % rest.size]
-      (p_depth, q_depth) = (side.cross(p - start), side.cross(q - start))
-      if p_depth >= 0 { kept.push(p) }
-      if p_depth * q_depth < 0 { kept.push(p.mix(q, p_depth / (p_depth - q_depth))) }
-    }
-
-    rest = kept
-  }
-
-  var area = 0.0
-  for j, p in rest { area += p.cross(rest[(j + 1) % rest.size]) / 2 }
-  area
-}
-
-fn has_corner_on_side(a: [Vec2<F64>], b: [Vec2<F64>]) -> Bool {
-  for corner in a {
-    for i, start in b {
-      (side, offset) = (b[(i + 1) % 4] - start, corner - start)
-      if side.cross(offset).abs() < 1e-9 and 1e-9 < side.dot(offset) < 1 - 1e-9 { return true }
-    }
-  }
-
-  false
-}
-
 fn modeled_fault(first: [Point; 4], second: [Point; 4]) -> Fault? {
   (a, b) = (first.map(point => point.position()), second.map(point => point.position()))
-  if shared_area(a, b) > 1e-9 { return :overlap }
-  if has_corner_on_side(a, b) or has_corner_on_side(b, a) { :partial_edge } else { none }
+  if ruler.do_overlap(a, b) { return :overlap }
+  if ruler.meet_partway(a, b) { :partial_edge } else { none }
 }
 
 test "every cell that starts three steps away is judged as the model judges it" {

@@ -1,4 +1,6 @@
+import ./ruler { Place, footprint, place }
 import ./samples { grid, star }
+import ./sketches { Recipe, Sketch }
 
 fn plan_of(text: Str) -> Plan { repeat(wedge.parse(text)) }
 
@@ -66,4 +68,78 @@ test "a marking has to be on an edge" {
   // This leaves a notch in each side of the grid, with a corner at D and another at F.
   expect complaint("{grid.replace("square A D F B", "")}level D F")
     == "line 13: no cell has an edge from D to F"
+}
+
+fn expect_as_sketched(sketch: Sketch) {
+  plan = plan_of(sketch.text())
+  positions = plan.vertices.map(vertex => vertex.at.position())
+  expect footprint(positions) == sketch.corners().keys().sorted()
+  for i, vertex in plan.vertices {
+    orbit = plan.vertices.filter(other => other.orbit == vertex.orbit)
+    expect Set.of(orbit.map(other => place(other.at.position())))
+      == Set.of(sketch.copies([positions[i]]).map(image => place(image[0])))
+  }
+
+  outlines = plan.cells.map(cell => cell.corners.map(corner => positions[corner]))
+  expect outlines.map(outline => footprint(outline)).sorted() == sketch.tiles.keys().sorted()
+  written = sketch.cells.map(cell => footprint(sketch.outline(cell)))
+  for i, cell in plan.cells {
+    (next, previous) = (outlines[i][1] - outlines[i][0], outlines[i][3] - outlines[i][0])
+    degrees = next.cross(previous).atan2(next.dot(previous)).to_degrees()
+    expect degrees.round() == F64(45 * plan.first_angle(cell))
+    expect cell.is_original == written.has(footprint(outlines[i]))
+  }
+
+  var climbs = Set<(Place, Place, Int)>(), unmarked = List<List<Place>>()
+  for edge in plan.edges {
+    (from, to) = (positions[edge.from], positions[edge.to])
+    nearing = from.length() - to.length()
+    expect (edge.heading == :inward) == (nearing > 1e-9)
+    expect (edge.heading == :outward) == (nearing < -1e-9)
+    if edge.slope is some(slope) {
+      climb = if slope is :rising { 1 } else { 0 }
+      climbs.extend([(place(from), place(to), climb), (place(to), place(from), -climb)])
+    } else {
+      unmarked.push(footprint([from, to]))
+    }
+  }
+
+  expect climbs == sketch.marked_climbs()
+  expect unmarked.sorted() == sketch.sides().difference(sketch.marked_sides()).keys().sorted()
+  expect plan.openings == gaps_in(sketch)
+}
+
+// Follows each border with the cells on its left, and keeps to the right wherever cells only touch
+// at a corner. One border is the plan's rim, and each of the others goes around a gap.
+fn gaps_in(sketch: Sketch) -> Int {
+  sides = sketch.tiles.values().flat_map(tile => ruler.sides(tile))
+  known = Set.of(sides.map(([from, to]) => (place(from), place(to))))
+  border = sides.filter(([from, to]) => not known.has((place(to), place(from))))
+  var followed = Set<Int>(), loops = 0
+  for first in 0..border.size {
+    if not followed.has(first) { loops += 1 }
+    var i = first
+    while followed.add(i) {
+      (corner, ahead) = (border[i][1], border[i][1] - border[i][0])
+      i = border.find_min_by(([from, to]) => {
+        ((from - corner).length() > 1e-9, ahead.cross(to - from).atan2(ahead.dot(to - from)))
+      }) else panic("there is a border")
+    }
+  }
+
+  loops - 1
+}
+
+test "a plan is as it was sketched, for every symmetry, mirror line and center" {
+  all = sketches.every_layout().filter_map(recipe => sketches.marked(recipe))
+  for sketch in all { expect_as_sketched(sketch) }
+
+  // These would notice if the sketches stopped trying something.
+  expect Set.of(all.map(sketch => (sketch.recipe.folds, sketch.recipe.mirror))).size == 4 * 17
+  expect Set.of(all.map(sketch => sketch.recipe.center)).size == sketches.Center.all.size
+  expect all.count(sketch => gaps_in(sketch) > 0) > 20
+}
+
+test "a random plan is as it was sketched" (recipe: Recipe) {
+  expect_as_sketched(sketches.marked(recipe) else return)
 }

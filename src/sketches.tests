@@ -1,0 +1,221 @@
+// Makes up wedges at random, and keeps a record of what each one means. Like the ruler, it shares
+// no code with the program, so tests can judge the program by it.
+import math { pi }
+import random { Rng }
+import vectors { vec2 }
+import ./ruler { Place, Position, footprint, place }
+
+const compass = "E ENE NE NNE N NNW NW WNW W WSW SW SSW S SSE SE ESE"
+
+// The center is halfway along this walk from O.
+pub table Center | walk: Str {
+  origin         | ""
+  other_corner   | "E E"
+  in_edge        | "E"
+  in_square      | "E N"
+  in_rhombus     | "E NE"
+  in_octagon     | "E NE N NW"
+}
+
+pub type Folds = Int where it is 1 | 2 | 4 | 8
+pub type Sixteenths = Int where 0 <= it < 16
+
+pub data Recipe { folds: Folds, mirror: Sixteenths?, center: Center, seed: u32 }
+
+// One recipe for each symmetry, with each mirror line or none, around each center.
+pub fn every_layout() -> List<Recipe> {
+  var recipes = List<Recipe>()
+  for folds in [Folds(1), 2, 4, 8] {
+    for center in Center.all {
+      for line in 0..=8 {
+        mirror: Sixteenths? = if line < 8 { line + 8 * (recipes.size % 2) } else { none }
+        recipes.push(Recipe { folds, mirror, center, seed: u32(recipes.size) })
+      }
+    }
+  }
+
+  recipes
+}
+
+pub data WrittenCell { line: Int, names: List<Text> }
+pub data WrittenMark { line: Int, from: Text, to: Text, climb: Int }
+
+pub data Sketch {
+  recipe: Recipe,
+  lines: List<Text> = [],
+  points: Map<Text, Position> = Map(),
+  cells: List<WrittenCell> = [],
+  marks: List<WrittenMark> = [],
+  tiles: Map<List<Place>, List<Position>> = Map(),  // The whole plan's cells, counterclockwise.
+}
+
+// A wedge whose copies fit together, with nothing marked. Returns none if the recipe's symmetry
+// can't have that center, as eight copies can't be put around the middle of a square.
+pub fn unmarked(recipe: Recipe) -> Sketch? {
+  var sketch = blank(recipe), rng = random.new(recipe.seed)
+  for _ in 0..=rng.below(12) { sketch.grow(edit rng) }
+  if sketch.cells.is_empty() { none } else { sketch }
+}
+
+// The same wedge with some markings, which may contradict each other.
+pub fn marked(recipe: Recipe) -> Sketch? {
+  var sketch = try unmarked(recipe), rng = random.new(~recipe.seed)
+  for _ in 0..rng.below(5) { sketch.mark_path(edit rng) }
+  sketch
+}
+
+pub fn Sketch.text(self) -> Text { @lines.join("\n") }
+
+// Every turn of these positions, and of their reflection.
+pub fn Sketch.copies(self, shape: [Position]) -> List<List<Position>> {
+  var shapes: List<List<Position>> = [copy shape]
+  if @recipe.mirror is some(sixteenths) {
+    along = unit(sixteenths)
+    shapes.push(shape.map(at => along.scale(2 * at.dot(along)) - at))
+  }
+
+  shapes.flat_map(start => List.filled_by(@recipe.folds, fold => {
+    start.map(at => at.rotate(unit(16 * fold / @recipe.folds)))
+  }))
+}
+
+pub fn Sketch.are_copies(self, a: Position, b: Position) -> Bool {
+  @copies([a]).any(image => place(image[0]) == place(b))
+}
+
+pub fn Sketch.outline(self, cell: WrittenCell) -> List<Position> {
+  cell.names.map(name => @points[name])
+}
+
+pub fn Sketch.corners(self) -> Set<Place> { Set.of(@tiles.keys().flat_map(places => places)) }
+
+pub fn Sketch.sides(self) -> Set<List<Place>> {
+  Set.of(@tiles.values().flat_map(tile => ruler.sides(tile).map(side => footprint(side))))
+}
+
+// Every copy of every marking: where it starts, where it ends and how far it climbs.
+pub fn Sketch.marked_climbs(self) -> Set<(Place, Place, Int)> {
+  var climbs = Set<(Place, Place, Int)>()
+  for mark in @marks {
+    for ends in @copies([@points[mark.from], @points[mark.to]]) {
+      (from, to) = (place(ends[0]), place(ends[1]))
+      climbs.extend([(from, to, mark.climb), (to, from, -mark.climb)])
+    }
+  }
+
+  climbs
+}
+
+pub fn Sketch.marked_sides(self) -> Set<List<Place>> {
+  Set.of(@marked_climbs().map(((from, to, _)) => [from, to].sorted()))
+}
+
+fn unit(sixteenths: Int) -> Position {
+  angle = F64(sixteenths) * pi / 8
+  vec2(angle.cos(), angle.sin())
+}
+
+fn word(sixteenths: Int) -> Text {
+  compass.words().get(sixteenths % 16) else panic("there are 16")
+}
+
+fn blank(recipe: Recipe) -> Sketch {
+  var sketch = Sketch { recipe, lines: ["symmetry {recipe.folds}"] }, half = vec2(0.0, 0.0)
+  if recipe.mirror is some(sixteenths) { sketch.lines.push("mirror {word(sixteenths)}") }
+  for step in recipe.center.walk.words() {
+    half += unit(compass.words().list().find(step) else panic("it's a direction")).scale(0.5)
+  }
+
+  sketch.points["O"] = half.scale(-1)
+  if recipe.center != :origin {
+    sketch.points["Z"] = half
+    sketch.lines.append(["point Z = O {recipe.center.walk}", "center O Z"])
+  }
+
+  sketch
+}
+
+// Tries the shapes in a random order at one of the wedge's corners, and adds the first that fits.
+fn Sketch.grow(edit self, edit rng: Rng) {
+  start = rng.choice(@cells.flat_map(cell => cell.names)) else "O"
+  at = @points[start]
+  var shapes = List.filled_by(24, i => (2 * (i % 8), 2 * (i % 8 + 1 + i / 8)))
+  rng.shuffle(edit shapes)
+  for (u, v) in shapes {
+    if not @add_tiles([at, at + unit(u), at + unit(u) + unit(v), at + unit(v)]) { continue }
+
+    next = @step(start, u)
+    around = [start, next, @step(next, v), @step(start, v)]
+    (first, way) = (rng.below(4), 1 + 2 * rng.below(2))
+    names = List.filled_by(4, i => around[(first + way * i) % 4])
+    @lines.push("{if v - u == 4 { "square" } else { "rhombus" }} {names.join(" ")}")
+    @cells.push(WrittenCell { line: @lines.size, names })
+    return
+  }
+}
+
+// Adds the cell's copies, unless they'd clash or leave the plan in pieces. The plan is symmetrical,
+// so if one copy fits, they all do.
+fn Sketch.add_tiles(edit self, cell: [Position]) -> Bool {
+  var tiles = copy @tiles
+  for image in @copies(cell) {
+    is_clockwise = (image[1] - image[0]).cross(image[3] - image[0]) < 0
+    tiles[footprint(image)] = if is_clockwise { image.reversed() } else { image }
+  }
+
+  own = footprint(cell)
+  for places, tile in tiles {
+    if places != own and (ruler.do_overlap(tile, cell) or ruler.meet_partway(tile, cell)) {
+      return false
+    }
+  }
+
+  if not is_one_piece(tiles.keys()) { return false }
+  @tiles = tiles
+  true
+}
+
+fn is_one_piece(cells: [List<Place>]) -> Bool {
+  var reached = Set.of(cells[0]), before = 0
+  while reached.size > before {
+    before = reached.size
+    for cell in cells {
+      if cell.any(corner => reached.has(corner)) { reached.extend(cell) }
+    }
+  }
+
+  cells.all(cell => reached.has(cell[0]))
+}
+
+// Returns the name of the point that's one edge away, and adds it if it's new.
+fn Sketch.step(edit self, from: Str, sixteenths: Int) -> Text {
+  at = @points[from] + unit(sixteenths)
+  for name, other in @points {
+    if place(other) == place(at) { return name }
+  }
+
+  name = "P{@points.size}"
+  @lines.push("point {name} = {from} {word(sixteenths)}")
+  @points[name] = at
+  name
+}
+
+// Marks up to three edges in a row. They may be sides of the wedge's cells, or of their copies.
+fn Sketch.mark_path(edit self, edit rng: Rng) {
+  (sides, climb) = (@sides(), min(rng.below(3), 1))
+  var path: List<Text> = [
+    rng.choice(@cells.flat_map(cell => cell.names)) else panic("it has cells"),
+  ]
+  for i in 0..=rng.below(3) {
+    from = path[i]
+    onward = @points.keys().filter(name => {
+      not path.has(name) and sides.has(footprint([@points[from], @points[name]]))
+    })
+
+    to = rng.choice(onward) else break
+    @marks.push(WrittenMark { line: @lines.size + 1, from, to, climb })
+    path.push(to)
+  }
+
+  @lines.push("{if climb == 1 { "rise" } else { "level" }} {path.join(" ")}")
+}
