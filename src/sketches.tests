@@ -6,6 +6,7 @@ import vectors { vec2 }
 import ./ruler { Place, Position, footprint, place }
 
 const compass = "E ENE NE NNE N NNW NW WNW W WSW SW SSW S SSE SE ESE"
+const no_limit = Int.max_value()
 
 // The center is halfway along this walk from O.
 pub table Center | walk: Str {
@@ -64,6 +65,18 @@ pub fn marked(recipe: Recipe) -> Sketch? {
   sketch
 }
 
+// The same wedge with some markings that can all hold.
+pub fn solvable(recipe: Recipe) -> Sketch? {
+  var sketch = try unmarked(recipe), rng = random.new(~recipe.seed)
+  for _ in 0..rng.below(12) {
+    var longer = copy sketch
+    longer.mark_path(edit rng)
+    if longer.climbs().can_hold() { sketch = longer }
+  }
+
+  sketch
+}
+
 pub fn Sketch.text(self) -> Text { @lines.join("\n") }
 
 // Every turn of these positions, and of their reflection.
@@ -108,6 +121,43 @@ pub fn Sketch.marked_climbs(self) -> Set<(Place, Place, Int)> {
 
 pub fn Sketch.marked_sides(self) -> Set<List<Place>> {
   Set.of(@marked_climbs().map(((from, to, _)) => [from, to].sorted()))
+}
+
+// The most that the plan may climb from each named corner to each other one.
+pub data Climbs { names: List<Text>, most: List<List<Int>> }
+
+pub fn Climbs.can_hold(self) -> Bool {
+  every i in 0..@names.size { @most[i][i] >= 0 }
+}
+
+// Every vertex is a copy of a named one, so it's enough to try all the ways between those.
+pub fn Sketch.climbs(self, only_marked: Bool = false) -> Climbs {
+  (corners, marked_sides) = (@corners(), @marked_sides())
+  (marked_climbs, sides) = (@marked_climbs(), @sides())
+  names = @points.keys().filter(name => corners.has(place(@points[name])))
+  positions = names.map(name => @points[name])
+  var most = positions.map(from => positions.map(to => {
+    var limit = if @are_copies(from, to) { 0 } else { no_limit }
+    for climb in -1..=1 {
+      if marked_climbs.has((place(from), place(to), climb)) { limit = min(limit, climb) }
+    }
+
+    side = footprint([from, to])
+    if only_marked or marked_sides.has(side) or not sides.has(side) { return limit }
+    min(limit, if to.length() > from.length() + 1e-9 { 0 } else { 1 })
+  }))
+
+  for via in 0..names.size {
+    for from in 0..names.size {
+      for to in 0..names.size {
+        if most[from][via] == no_limit or most[via][to] == no_limit { continue }
+        most[from][to] = min(most[from][to], most[from][via] + most[via][to])
+        if from == to and most[from][to] < 0 { return Climbs { names, most } }
+      }
+    }
+  }
+
+  Climbs { names, most }
 }
 
 fn unit(sixteenths: Int) -> Position {

@@ -3,7 +3,7 @@ import ./choice
 import ./edge_rules { suits_all }
 import ./heights { Height, Solution }
 import ./niches { Frame, Part }
-import ./plan { Cell, Plan }
+import ./plan { Cell, Plan, Vertex }
 import ./tally { Tally }
 import ./wedge { Refusal }
 
@@ -39,14 +39,21 @@ pub fn raise(take plan: Plan) -> Vault {
     fail Refusal { message: edge_rules.explain(plan, conflict) }
   }
 
-  var outermost = plan.vertices[0]
-  for vertex in plan.vertices {
-    if outermost.at.is_nearer_than(vertex.at) { outermost = vertex }
+  base = outermost(plan).orbit
+  bounds = edge_rules.bounds_of(plan, plan.edges)
+  solution = heights.solve(bounds, base, choice.propose(plan, bounds, base))
+  Vault { plan, base, solution }
+}
+
+// Of the corners that are farthest from the center, the one that the cells mention first.
+fn outermost(plan: Plan) -> Vertex {
+  var farthest = plan.vertices[0]
+  for point in plan.wedge.cells.flat_map(cell => cell.as_written()) {
+    vertex = plan.vertices[plan.find_vertex(point) else panic("corners are placed")]
+    if farthest.at.is_nearer_than(vertex.at) { farthest = vertex }
   }
 
-  bounds = edge_rules.bounds_of(plan, plan.edges)
-  solution = heights.solve(bounds, outermost.orbit, choice.propose(plan, bounds, outermost.orbit))
-  Vault { plan, base: outermost.orbit, solution }
+  farthest
 }
 
 // A vertex's height in tiers, and the range that the markings leave it.

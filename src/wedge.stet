@@ -7,8 +7,13 @@ pub data Refusal { message: Text }
 
 pub data NamedPoint { name: Text, at: Point }
 
-// The corners are indexes of points, and run counterclockwise.
-pub data Cell { line: Int, corners: [Int; 4] }
+// The corners are indexes of points, and run counterclockwise however they were written.
+pub data Cell { line: Int, corners: [Int; 4], was_clockwise: Bool = false }
+
+pub fn Cell.as_written(self) -> List<Int> {
+  [a, b, c, d] = @corners
+  if @was_clockwise { [a, d, c, b] } else { [a, b, c, d] }
+}
 
 pub type Slope = rising | level
 
@@ -157,7 +162,9 @@ fn Draft.read_cell(edit self, outline: Outline, words: [Str]) {
   actual: Outline = if turn is 2 | 6 { :square } else { :rhombus }
   if actual != outline { fail @refusal("these corners make a {actual.name}") }
 
-  @cells.push(Cell { line: @line, corners: if turn < 4 { [a, b, c, d] } else { [a, d, c, b] } })
+  was_clockwise = turn > 4
+  corners = if was_clockwise { [a, d, c, b] } else { [a, b, c, d] }
+  @cells.push(Cell { line: @line, corners, was_clockwise })
 }
 
 fn Draft.read_marks(edit self, slope: Slope, words: [Str]) {
