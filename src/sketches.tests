@@ -52,17 +52,10 @@ pub data Sketch {
 
 // A wedge whose copies fit together, with nothing marked. Returns none if the recipe's symmetry
 // can't have that center, as eight copies can't be put around the middle of a square.
-pub fn unmarked(recipe: Recipe) -> Sketch? {
+fn unmarked(recipe: Recipe) -> Sketch? {
   var sketch = blank(recipe), rng = random.new(recipe.seed)
   for _ in 0..=rng.below(12) { sketch.grow(edit rng) }
   if sketch.cells.is_empty() { none } else { sketch }
-}
-
-// The same wedge with some markings, which may contradict each other.
-pub fn marked(recipe: Recipe) -> Sketch? {
-  var sketch = try unmarked(recipe), rng = random.new(~recipe.seed)
-  for _ in 0..rng.below(5) { sketch.mark_path(edit rng) }
-  sketch
 }
 
 // The same wedge with some markings that can all hold.
@@ -72,6 +65,28 @@ pub fn solvable(recipe: Recipe) -> Sketch? {
     var longer = copy sketch
     longer.mark_path(edit rng)
     if longer.climbs().can_hold() { sketch = longer }
+  }
+
+  sketch
+}
+
+// That with a few more, which may make a contradiction.
+pub fn marked(recipe: Recipe) -> Sketch? {
+  var sketch = try solvable(recipe), rng = random.new(Int(recipe.seed) + 1)
+  for _ in 0..rng.below(4) { sketch.mark_path(edit rng) }
+  sketch
+}
+
+// Every side gets just one marking, which makes for longer contradictions.
+pub fn fully_marked(recipe: Recipe) -> Sketch? {
+  var sketch = try unmarked(recipe), rng = random.new(~recipe.seed)
+  for cell in copy sketch.cells {
+    for i in 0..4 {
+      var ends = [cell.names[i], cell.names[(i + 1) % 4]]
+      if sketch.marked_sides().has(footprint(ends.map(name => sketch.points[name]))) { continue }
+      rng.shuffle(edit ends)
+      sketch.mark(ends, min(rng.below(3), 1))
+    }
   }
 
   sketch
@@ -252,20 +267,23 @@ fn Sketch.step(edit self, from: Str, sixteenths: Int) -> Text {
 
 // Marks up to three edges in a row. They may be sides of the wedge's cells, or of their copies.
 fn Sketch.mark_path(edit self, edit rng: Rng) {
-  (sides, climb) = (@sides(), min(rng.below(3), 1))
-  var path: List<Text> = [
-    rng.choice(@cells.flat_map(cell => cell.names)) else panic("it has cells"),
-  ]
+  sides = @sides()
+  start = rng.choice(@cells.flat_map(cell => cell.names)) else panic("it has cells")
+  var path: List<Text> = [start]
   for i in 0..=rng.below(3) {
-    from = path[i]
     onward = @points.keys().filter(name => {
-      not path.has(name) and sides.has(footprint([@points[from], @points[name]]))
+      not path.has(name) and sides.has(footprint([@points[path[i]], @points[name]]))
     })
 
-    to = rng.choice(onward) else break
-    @marks.push(WrittenMark { line: @lines.size + 1, from, to, climb })
-    path.push(to)
+    path.push(rng.choice(onward) else break)
   }
 
+  @mark(path, min(rng.below(3), 1))
+}
+
+fn Sketch.mark(edit self, path: [Text], climb: Int) {
   @lines.push("{if climb == 1 { "rise" } else { "level" }} {path.join(" ")}")
+  for i in 1..path.size {
+    @marks.push(WrittenMark { line: @lines.size, from: path[i - 1], to: path[i], climb })
+  }
 }
