@@ -84,9 +84,7 @@ fn expect_as_sketched(sketch: Sketch) {
   expect outlines.map(outline => footprint(outline)).sorted() == sketch.tiles.keys().sorted()
   written = sketch.cells.map(cell => footprint(sketch.outline(cell)))
   for i, cell in plan.cells {
-    (next, previous) = (outlines[i][1] - outlines[i][0], outlines[i][3] - outlines[i][0])
-    degrees = next.cross(previous).atan2(next.dot(previous)).to_degrees()
-    expect degrees.round() == F64(45 * plan.first_angle(cell))
+    expect ruler.degrees_at(outlines[i], 0) == 45 * plan.first_angle(cell)
     expect cell.is_original == written.has(footprint(outlines[i]))
   }
 

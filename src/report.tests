@@ -1,3 +1,4 @@
+import ./pieces
 import ./plan
 import ./sketches { Recipe, Sketch }
 import ./wedge
@@ -42,4 +43,41 @@ test "of two corners that are equally far out, heights are measured from the one
   points = "symmetry 1\npoint A = O E\npoint B = A NW\npoint C = O NW\n"
   (cell, base) = each(("rhombus O A B C", "A"), ("rhombus O C B A", "C"))
   expect heights_section(vault_of("{points}{cell}")).lines()[0] == "Heights, in tiers above {base}"
+}
+
+test "the printed counts are of the parts that the printed heights call for" (recipe: Recipe) {
+  sketch = sketches.solvable(recipe) else return
+  built = vault_of(sketch.text())
+  [first_line, counts, key, heights] = write(built, built.tally())
+      .split_text("\n\n")
+      .map(text => "{text}")
+    else panic("a report has four sections")
+  by_name = Map.of(rows_in(heights), row => (row[0], row[1].to_int() else panic("it's a height")))
+  expected = pieces.of_plan(sketch, pieces.spread(sketch, by_name))
+
+  tiers = Set.of(expected.map(piece => piece.tier)).keys().sorted().reversed()
+  expect first_line.words().filter_map(word => word.to_int())[..2]
+    == [sketch.tiles.size, tiers.size]
+
+  rows = rows_in(counts)
+  codes = Set.of(expected.map(piece => piece.code)).keys()
+  expect rows[0][1..].sorted() == codes.sorted() + ["all"]
+  expect rows[1..].map(row => row[0]) == tiers.map(tier => "{tier}") + ["all"]
+  for row in rows[1..] {
+    in_row = expected.filter(piece => row[0] == "all" or row[0] == "{piece.tier}")
+    expect row[1..] == rows[0][1..].map(code => {
+      count = in_row.count(piece => code == "all" or code == piece.code)
+      if count == 0 { "-" } else { "{count}" }
+    })
+  }
+
+  expect Set.of(key.lines().map(line => "{line.cut(' ').0}"))
+    == Set.of(codes.map(code => "{code.trim_chars(digits)}"))
+}
+
+const digits = ascii_set("0123456789")
+
+// The words on each line below a section's heading.
+fn rows_in(section: Str) -> List<List<Text>> {
+  section.lines()[1..].map(line => line.words().map(word => "{word}"))
 }

@@ -18,6 +18,14 @@ pub fn sides(corners: [Position]) -> List<[Position; 2]> {
   List.filled_by(corners.size, i => [corners[i], corners[(i + 1) % corners.size]])
 }
 
+// The angle at one corner of a cell or a triangle that runs counterclockwise.
+pub fn degrees_at(corners: [Position], i: Int) -> Int {
+  next = corners[(i + 1) % corners.size] - corners[i]
+  previous = corners[(i - 1).floor_mod(corners.size)] - corners[i]
+  angle = next.cross(previous).atan2(next.dot(previous))
+  angle.to_degrees().round().to_int() else panic("an angle is finite")
+}
+
 pub fn do_overlap(a: [Position], b: [Position]) -> Bool { shared_area(a, b) > 1e-9 }
 
 pub fn meet_partway(a: [Position], b: [Position]) -> Bool {

@@ -1,4 +1,6 @@
+import ./ruler { footprint, place }
 import ./samples { grid, star }
+import ./sketches
 
 fn vault_of(text: Str) -> Vault { raise(plan.repeat(wedge.parse(text))) }
 
@@ -122,6 +124,33 @@ test "cells that the symmetry swaps have matching parts" (
       expected =
         codes(vault, cell).map(code => if motion.is_mirrored { mirror_code(code) } else { code })
       expect codes(vault, image) == expected
+    }
+  }
+}
+
+test "copies have equal heights and matching parts, for every symmetry, mirror line and center" {
+  for sketch in sketches.every_layout().filter_map(sketches.solvable) {
+    vault = vault_of(sketch.text())
+    positions = vault.plan.vertices.map(vertex => vertex.at.position())
+    for vertex, at in positions {
+      for image in sketch.copies([at]) {
+        other = positions.find_where(other => place(other) == place(image[0]))
+          else panic("the plan is symmetrical")
+        expect vault.elevation(other) == vault.elevation(vertex)
+      }
+    }
+
+    by_footprint = Map.of(vault.plan.cells, cell => {
+      (footprint(cell.corners.map(corner => positions[corner])), codes(vault, cell))
+    })
+
+    for cell in vault.plan.cells {
+      own = codes(vault, cell)
+      for image in sketch.copies(cell.corners.map(corner => positions[corner])) {
+        is_mirrored = ruler.degrees_at(image, 0) < 0
+        expect by_footprint[footprint(image)]
+          == if is_mirrored { own.map(code => mirror_code(code)) } else { own }
+      }
     }
   }
 }
