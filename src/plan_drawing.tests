@@ -1,16 +1,21 @@
+import ./pieces
 import ./plan
+import ./ruler { Place, Position, footprint, place }
 import ./samples { star }
+import ./sketches { Recipe, Sketch }
 import ./wedge
 
-fn drawn(text: Str) -> Text {
-  draw(vault.raise(plan.repeat(wedge.parse(text)))).body.into_text()
+fn vault_of(text: Str) -> Vault { vault.raise(plan.repeat(wedge.parse(text))) }
+
+fn drawn(text: Str) -> Text { draw(vault_of(text)).body.into_text() }
+
+fn group(svg: Str, id: Str) -> Str {
+  rest = svg.cut_text("id=\"{id}\"").1 else panic("there is no such group")
+  rest.cut_text("</g>").0
 }
 
 // How often some text appears in the group with this id.
-fn count(svg: Str, id: Str, text: Str) -> Int {
-  rest = svg.cut_text("id=\"{id}\"").1 else panic("there is no such group")
-  rest.cut_text("</g>").0.count(text)
-}
+fn count(svg: Str, id: Str, text: Str) -> Int { group(svg, id).count(text) }
 
 test "every part, edge and height is drawn, and shows whether it was given" {
   svg = drawn("{star}rise F C\nlevel C A")
@@ -30,4 +35,161 @@ test "north is at the top, and an arrow points uphill" {
   )
   expect count(svg, "arrows", "'24,99 28.5,109 19.5,109'") == 1
   expect count(svg, "names", "x='32' y='11'>C<") == 1
+}
+
+// An element of the drawing, with its pixels turned back into positions in the plan.
+data Shape { at: List<Position>, fill: Text, text: Text }
+
+// A sketch's drawing, and what it should show. `center` is where the plan's center is on the page.
+data Page {
+  svg: Text,
+  center: Pixel,
+  scale: F64,
+  corners: List<Position>,
+  elevations: Map<Text, Elevation>,
+  heights: Map<Place, Int>,
+}
+
+fn Page.new(sketch: Sketch) -> Page {
+  built = vault_of(sketch.text())
+  var elevations = Map<Text, Elevation>()
+  for index, point in built.plan.wedge.points {
+    elevations[point.name] = built.elevation(built.plan.find_vertex(index) else continue)
+  }
+
+  // The plan fills the picture, apart from the padding.
+  picture = draw(built)
+  corners = sketch.tiles.values().flat_map(tile => tile)
+  bounds = Bounds(corners)
+  scale = (picture.size.x - 2 * padding) / bounds.size().x
+  expect (picture.size.y - 2 * padding - scale * bounds.size().y).abs() < 1e-6
+  Page {
+    svg: picture.body.xml(),
+    center: vec2(padding - scale * bounds.low.x, padding + scale * bounds.high.y),
+    scale,
+    corners,
+    heights: pieces.spread(
+      sketch,
+      Map.of_pairs(elevations.map((name, found) => (name, Int(found.height)))),
+    ),
+    elevations,
+  }
+}
+
+fn attribute(element: Str, name: Str) -> Str? {
+  rest = try element.cut('>').0.cut_text(" {name}='").1
+  rest.cut('\'').0
+}
+
+fn Page.shapes(self, id: Str, tag: Str) -> List<Shape> {
+  group(@svg, id).split_text("<{tag}").list()[1..].map(element => {
+    pair = ["x", "y", "cx", "cy"].filter_map(name => attribute(element, name)).join(",")
+    at = (attribute(element, "points") else pair).words().map(word => {
+      [x, y] = word.split(',').filter_map(digits => digits.to_float()) else panic("not a point")
+      vec2(x - @center.x, @center.y - y).scale(1 / @scale)
+    })
+
+    Shape {
+      at,
+      fill: attribute(element, "fill") else "",
+      text: element.cut('<').0.cut('>').1 else "",
+    }
+  })
+}
+
+fn Page.is_within(self, pixels: F64, a: Position, b: Position) -> Bool {
+  (a - b).length() * @scale < pixels
+}
+
+// The vertices that a shape is drawn through.
+fn Page.footprint(self, shape: Shape) -> List<Place> {
+  footprint(shape.at.map(at => {
+    @corners.first_where(corner => @is_within(0.1, at, corner)) else panic("no vertex is there")
+  }))
+}
+
+fn Page.footprints(self, id: Str, tag: Str) -> List<List<Place>> {
+  @shapes(id, tag).map(shape => @footprint(shape)).sorted()
+}
+
+fn Page.texts_near(self, labels: [Shape], at: Position, pixels: F64 = 5) -> List<Text> {
+  labels.filter(label => @is_within(pixels, label.at[0], at)).map(label => label.text)
+}
+
+fn middle_of(corners: [Position]) -> Position {
+  vec2(corners.sum(at => at.x), corners.sum(at => at.y)).scale(1 / F64(corners.size))
+}
+
+test "each height and name sits on its own vertex, as fixed or as free" (recipe: Recipe) {
+  sketch = sketches.solvable(recipe) else return
+  page = Page(sketch)
+  for (id, is_free) in [("fixed", false), ("free", true)] {
+    labels = page.shapes(id, "text")
+    var dots = Set<List<Place>>()
+    for name, elevation in page.elevations {
+      if elevation.is_free() != is_free { continue }
+      for image in sketch.copies([sketch.points[name]]) {
+        expect page.texts_near(labels, image[0]) == ["{elevation.height}"]
+        dots.add(footprint(image))
+      }
+    }
+
+    expect page.footprints(id, "circle") == dots.keys().sorted() and labels.size == dots.size
+  }
+
+  names = page.shapes("names", "text")
+  expect names.map(label => label.text) == page.elevations.keys()
+  for label in names {
+    expect page.is_within(16, label.at[0], sketch.points[label.text])
+  }
+}
+
+test "each part is drawn over its own cell, with its code and its tier's color" (recipe: Recipe) {
+  sketch = sketches.solvable(recipe) else return
+  page = Page(sketch)
+  expected = pieces.of_plan(sketch, page.heights)
+  painted = page.shapes("parts", "polygon").map(shape => (page.footprint(shape), shape.fill))
+  expect painted.sorted()
+    == expected
+      .map(piece => {
+        (footprint(piece.outline), sheet.hex(sheet.tier_color(piece.tier)))
+      })
+      .sorted()
+
+  // A polygon whose corners were out of order would cross itself.
+  for shape in page.shapes("parts", "polygon") + page.shapes("wedge", "polygon") {
+    for i in 0..shape.at.size { expect ruler.degrees_at(shape.at, i) > 0 }
+  }
+
+  codes = page.shapes("codes", "text")
+  expect codes.size == expected.size
+  for piece in expected {
+    expect page.texts_near(codes, middle_of(piece.outline)) == [piece.code]
+  }
+
+  written = Set.of(sketch.cells.map(cell => footprint(sketch.outline(cell))))
+  expect page.footprints("wedge", "polygon") == written.keys().sorted()
+}
+
+test "each edge is thick if it was marked, and has an uphill arrow if it climbs" (recipe: Recipe) {
+  sketch = sketches.solvable(recipe) else return
+  page = Page(sketch)
+  marked = sketch.marked_sides()
+  expect page.footprints("marked", "polyline") == marked.keys().sorted()
+  expect page.footprints("unmarked", "polyline")
+    == sketch.sides().difference(marked).keys().sorted()
+
+  arrows = page.shapes("arrows", "polygon")
+  var rising = Set<List<Place>>()
+  for [from, to] in sketch.tiles.values().flat_map(tile => ruler.sides(tile)) {
+    climb = page.heights[place(to)] - page.heights[place(from)]
+    if climb == 0 { continue }
+    rising.add(footprint([from, to]))
+    [arrow] = arrows.filter(arrow => page.is_within(3, middle_of(arrow.at), from.mix(to, 0.5)))
+      else panic("a rising edge has one arrow")
+    tip = (arrow.at[0] - middle_of(arrow.at[1..])).normalize_or_zero()
+    expect tip.dot(to - from) * F64(climb) > 0.99
+  }
+
+  expect arrows.size == rising.size
 }
