@@ -40,3 +40,24 @@ test "every cell that starts three steps away is judged as the model judges it" 
     }
   }
 }
+
+type Distance = Int where 0 <= it <= 20
+data Placement { walk: [Direction; 4], side: Direction, angle: Angle }
+
+// Cells that fit are kept, so buckets fill up. The whole heap is moved across the buckets' borders.
+test "a clash is found among many cells, wherever they are" (
+  way: Direction,
+  distance: Distance,
+  placements: [Placement; 30],
+) {
+  var cells = List<[Point; 4]>()
+  for Placement { walk, side, angle } in placements {
+    next = cell(List.filled(distance, way) + walk, side, angle)
+    if first_clash(cells + [next]) is some(clash) {
+      expect clash.later == cells.size and clash.fault == modeled_fault(cells[clash.earlier], next)
+    } else {
+      expect cells.all(earlier => modeled_fault(earlier, next) is none)
+      cells.push(next)
+    }
+  }
+}
