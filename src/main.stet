@@ -18,8 +18,9 @@ data Options {
 Options is cli.Cli { wedge as "WEDGE", folder as "FOLDER" }
 
 fn build(options: Options) {
-  // Nothing is saved unless the wedge has made a vault.
+  // Nothing is saved unless the wedge has made a vault, and nothing is touched if it's refused.
   claim before io.save(_, _, _) { vault.raise returned _ }
+  claim if fails Refusal(_) { io.save never called and io.make_folders never called }
   claim never uses files except [files.read, io.make_folders, io.save]
 
   (input, folder) = (options.wedge.path(), options.folder.path())

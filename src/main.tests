@@ -78,10 +78,11 @@ test "it saves the drawings, and a refused wedge leaves them alone" with scenari
 
 test "it never saves over the wedge" with scenarios {
   with_wedge(star, () => {
-    write_file("plan.svg", star)
-    stderr = "honeycomb: saving plan.svg would overwrite the wedge\n"
-    expect run_command("plan.svg .") == CommandResult { exit_code: 1, stderr }
-    expect read_file("plan.svg") == star
+    (name, other) = each(("plan.svg", "view.svg"), ("view.svg", "plan.svg"))
+    write_file(name, star)
+    stderr = "honeycomb: saving {name} would overwrite the wedge\n"
+    expect run_command("{name} .") == CommandResult { exit_code: 1, stderr }
+    expect read_file(name) == star and read_file(other) is none
   })
 }
 
