@@ -55,7 +55,8 @@ pub fn propose(plan: Plan, bounds: [Bound], base: Size) -> List<Height> {
   }
 
   candidates = pitches.map(pitch => {
-    improve(heights.solve(distinct, base, cone(plan, pitch)).chosen, around, base)
+    start = heights.solve(distinct, base, cone(plan, pitch)) else panic("the bounds can hold")
+    improve(start.chosen, around, base)
   })
 
   candidates.max_by(by_orbit => tiles.sum(tile => tile.merit(by_orbit)))

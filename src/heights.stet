@@ -1,4 +1,6 @@
 // Finds whole-number heights for numbered nodes, given bounds on the differences between them.
+part proofs/settling
+
 import graph
 
 // This is higher than any plan that fits in memory could climb, so it stands for "no ceiling".
@@ -18,6 +20,10 @@ pub spec fn holds(bound: Bound, heights: [Height]) -> Bool {
 
 pub spec fn all_hold(bounds: [Bound], heights: [Height]) -> Bool {
   every bound in bounds { holds(bound, heights) }
+}
+
+pub spec fn can_hold(bounds: [Bound], node_count: Int) -> Bool {
+  any heights: [Height] { heights.size == node_count and all_hold(bounds, heights) }
 }
 
 // Returns the indexes of some bounds that can't all hold, or none if there are heights that suit
@@ -76,16 +82,20 @@ pub spec fn is_under(low: [Height], high: [Height]) -> Bool {
 }
 
 // Finds the range of each node's height above the base, and chooses heights near the wanted ones. A
-// node is only put above its wanted height if it has to be. The bounds mustn't contradict each
-// other, or this won't finish.
-pub fn solve(bounds: [Bound], base: Size, wanted: [Height]) -> Solution {
+// node is only put above its wanted height if it has to be.
+pub fn solve(bounds: [Bound], base: Size, wanted: [Height]) -> Solution? {
   require base < wanted.size
-  claim is_allowed(result.chosen, wanted.size, bounds, base)
-  claim is_allowed(result.lowest, wanted.size, bounds, base)
-  claim is_allowed(result.highest, wanted.size, bounds, base)
+  claim terminates
+  claim (result is not none) == can_hold(bounds, wanted.size)
+  claim if result is some(solution) {
+    is_allowed(solution.chosen, wanted.size, bounds, base)
+      and is_allowed(solution.lowest, wanted.size, bounds, base)
+      and is_allowed(solution.highest, wanted.size, bounds, base)
+  }
+
   claim every other: [Height] {
-    if is_allowed(other, wanted.size, bounds, base) {
-      is_under(result.lowest, other) and is_under(other, result.highest)
+    if result is some(solution) and is_allowed(other, wanted.size, bounds, base) {
+      is_under(solution.lowest, other) and is_under(other, solution.highest)
     }
   }
 
@@ -93,55 +103,94 @@ pub fn solve(bounds: [Bound], base: Size, wanted: [Height]) -> Solution {
   var floor = List<Height>.filled(wanted.size, -sky)
   ceiling[base] = 0
   floor[base] = 0
-  highest = highest_under(ceiling, bounds)
-  lowest = lowest_over(floor, bounds)
+  highest = try highest_under(ceiling, bounds)
+  lowest = try lowest_over(floor, bounds)
   if highest[base] != 0 { panic("only a contradiction could push the base down") }
 
   var aim: List<Height> = List.filled_by(wanted.size, node => max(wanted[node], lowest[node]))
   aim[base] = 0
-  Solution { lowest, highest, chosen: highest_under(aim, bounds) }
+  Solution { lowest, highest, chosen: try highest_under(aim, bounds) }
 }
 
 // Lowers nodes from the ceiling, only as far as the bounds force them, until every bound holds.
-fn highest_under(ceiling: [Height], bounds: [Bound]) -> List<Height> {
-  claim all_hold(bounds, result) and is_under(result, ceiling)
+// Each pass settles at least one more node, so only a contradiction could need more passes.
+fn highest_under(ceiling: [Height], bounds: [Bound]) -> List<Height>? {
+  claim if can_hold(bounds, ceiling.size) { result is not none }
+  claim if result is some(highest) { all_hold(bounds, highest) and is_under(highest, ceiling) }
   claim every other: [Height] {
-    if all_hold(bounds, other) and is_under(other, ceiling) { is_under(other, result) }
+    if result is some(highest) and all_hold(bounds, other) and is_under(other, ceiling) {
+      is_under(other, highest)
+    }
   }
 
   var heights = copy ceiling
-  loop {
-    var has_moved = false
-    for bound in bounds {
-      limit = heights[bound.from] + bound.most
-      if heights[bound.to] > limit {
-        heights[bound.to] = limit
-        has_moved = true
-      }
+  proof none_need_be_settled_at_first(bounds, heights)
+  for pass in 0..ceiling.size + 1 {
+    invariant is_under(heights, ceiling)
+    invariant if can_hold(bounds, ceiling.size) { has_settled(bounds, heights, pass) }
+    invariant every other: [Height] {
+      if all_hold(bounds, other) and is_under(other, ceiling) { is_under(other, heights) }
     }
 
-    if not has_moved { return heights }
+    spec before = heights
+    if not lower_once(edit heights, bounds) { return heights }
+    proof a_pass_settles_another(bounds, before, heights, pass)
   }
+
+  none
 }
 
-// Raises nodes from the floor in the same way.
-fn lowest_over(floor: [Height], bounds: [Bound]) -> List<Height> {
-  claim all_hold(bounds, result) and is_under(floor, result)
+// Goes through the bounds once, and returns whether any node had to move.
+fn lower_once(edit heights: List<Height>, bounds: [Bound]) -> Bool {
+  claim is_pass(bounds, old heights, heights)
+  claim if result { not all_hold(bounds, old heights) } else { all_hold(bounds, heights) }
   claim every other: [Height] {
-    if all_hold(bounds, other) and is_under(floor, other) { is_under(result, other) }
+    if all_hold(bounds, other) and is_under(other, old heights) { is_under(other, heights) }
   }
 
-  var heights = copy floor
-  loop {
-    var has_moved = false
-    for bound in bounds {
-      limit = heights[bound.to] - bound.most
-      if heights[bound.from] < limit {
-        heights[bound.from] = limit
-        has_moved = true
-      }
+  var has_moved = false
+  for at, bound in bounds {
+    invariant is_under(heights, old heights)
+    invariant if has_moved { not all_hold(bounds, old heights) } else { heights == old heights }
+    invariant every i in 0..at { is_applied(bounds[i], old heights, heights) }
+    invariant every bed: Bed {
+      if is_bed(bed, bounds, old heights) { is_bed(bed, bounds, heights) }
     }
 
-    if not has_moved { return heights }
+    invariant every other: [Height] {
+      if all_hold(bounds, other) and is_under(other, old heights) { is_under(other, heights) }
+    }
+
+    limit = heights[bound.from] + bound.most
+    if heights[bound.to] > limit {
+      heights[bound.to] = limit
+      has_moved = true
+    }
   }
+
+  has_moved
+}
+
+// Raising nodes from the floor is the same job, upside down.
+fn lowest_over(floor: [Height], bounds: [Bound]) -> List<Height>? {
+  claim if can_hold(bounds, floor.size) { result is not none }
+  claim if result is some(lowest) { all_hold(bounds, lowest) and is_under(floor, lowest) }
+  claim every other: [Height] {
+    if result is some(lowest) and all_hold(bounds, other) and is_under(floor, other) {
+      is_under(lowest, other)
+    }
+  }
+
+  backward = bounds.map(bound => Bound { ..bound, from: bound.to, to: bound.from })
+  prove every other: [Height] {
+    all_hold(bounds, other) == all_hold(backward, upside_down(other))
+  }
+
+  upside_down(try highest_under(upside_down(floor), backward))
+}
+
+fn upside_down(heights: [Height]) -> List<Height> {
+  claim result.size == heights.size and every i, height in heights { result[i] == -height }
+
+  heights.map(height => Height(-height))
 }

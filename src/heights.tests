@@ -22,6 +22,7 @@ test "a contradiction is found just when no heights will do" (small: List<SmallB
   bounds = widen(small)
   found = find_contradiction(4, bounds)
   expect (found is not none) == solutions(bounds).is_empty()
+  expect (solve(bounds, 0, [0; 4]) is none) == solutions(bounds).is_empty()
   if found is some(indexes) { expect is_falling_loop(indexes.map(index => bounds[index])) }
 }
 
@@ -47,7 +48,7 @@ test "ranges and choices agree with trying every height" (
   small: List<SmallBound>,
   wishes: [Wish; 4],
 ) {
-  // Bounds that would make a contradiction are left out, since `solve` is never given one.
+  // Bounds that would make a contradiction are left out, so that there are ranges to compare.
   var bounds = row()
   for bound in widen(small) {
     if not solutions(bounds + [bound]).is_empty() { bounds.push(bound) }
@@ -55,7 +56,7 @@ test "ranges and choices agree with trying every height" (
 
   all = solutions(bounds)
   wanted: List<Height> = wishes.map(wish => wish)
-  solution = solve(bounds, 0, wanted)
+  solution = solve(bounds, 0, wanted) else panic("the bounds can hold")
   expect all.has(solution.chosen)
   for node in 0..4 {
     expect solution.lowest[node] == all.map(heights => heights[node]).min()
@@ -66,4 +67,10 @@ test "ranges and choices agree with trying every height" (
   if all.has(wanted) { expect solution.chosen == wanted }
 }
 
-expect solve(row(), 0, [0, 5, 1, 5]).chosen == [0, 1, 1, 2]
+expect solve(row(), 0, [0, 5, 1, 5])?.chosen == [0, 1, 1, 2]
+
+test "a chain that settles only one node in each pass is solved, and closing it is noticed" {
+  chain = List.filled_by(50, node => Bound { from: node, to: node + 1, most: -1 }).reversed()
+  expect solve(chain, 0, [0; 51])?.highest == List.filled_by(51, node => Height(-node))
+  expect solve(chain + [Bound { from: 50, to: 0, most: 1 }], 0, [0; 51]) is none
+}

@@ -42,6 +42,7 @@ pub fn raise(take plan: Plan) -> Vault {
   base = outermost(plan).orbit
   bounds = edge_rules.bounds_of(plan, plan.edges)
   solution = heights.solve(bounds, base, choice.propose(plan, bounds, base))
+    else panic("there is no conflict")
   Vault { plan, base, solution }
 }
 
