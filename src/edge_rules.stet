@@ -21,6 +21,12 @@ pub spec fn suits_all(plan: Plan, edges: [Edge], by_orbit: [Height]) -> Bool {
   every edge in edges { suits(plan, edge, by_orbit) }
 }
 
+pub spec fn can_suit(plan: Plan, edges: [Edge]) -> Bool {
+  any by_orbit: [Height] {
+    by_orbit.size == plan.orbit_count and suits_all(plan, edges, by_orbit)
+  }
+}
+
 // An edge, followed from its start to its end or the other way.
 pub data Crossing { edge: Edge, is_forward: Bool }
 
@@ -58,7 +64,8 @@ pub fn bounds_of(plan: Plan, edges: [Edge]) -> List<Bound> {
 
 // Returns a loop of some of these edges that would have to end lower than it began.
 fn conflict_among(plan: Plan, edges: [Edge]) -> List<Crossing>? {
-  claim if result is some(conflict) { is_impossible(plan, conflict) }
+  claim (result is none) == can_suit(plan, edges)
+  claim if result is some(conflict) { is_among(conflict, edges) and is_impossible(plan, conflict) }
 
   indexes = try heights.find_contradiction(plan.orbit_count, bounds_of(plan, edges))
   conflict = indexes.map(index => Crossing { edge: edges[index / 2], is_forward: index % 2 == 0 })
@@ -75,9 +82,20 @@ spec fn is_impossible(plan: Plan, conflict: [Crossing]) -> Bool {
   }
 }
 
-// Unmarked edges are only blamed if the markings alone could all hold.
+spec fn is_among(conflict: [Crossing], edges: [Edge]) -> Bool {
+  every crossing in conflict { edges.has(crossing.edge) }
+}
+
 pub fn find_conflict(plan: Plan) -> List<Crossing>? {
-  claim if result is some(conflict) { is_impossible(plan, conflict) }
+  claim (result is none) == can_suit(plan, plan.edges)
+  claim if result is some(conflict) {
+    is_among(conflict, plan.edges) and is_impossible(plan, conflict)
+  }
+
+  // Unmarked edges are only blamed if the markings alone could all hold.
+  claim if result is some(conflict) and conflict.any(crossing => crossing.edge.slope is none) {
+    can_suit(plan, plan.edges.filter(edge => edge.slope is not none))
+  }
 
   conflict_among(plan, plan.edges.filter(edge => edge.slope is not none))
     else conflict_among(plan, plan.edges)

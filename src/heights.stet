@@ -29,15 +29,24 @@ pub spec fn can_hold(bounds: [Bound], node_count: Int) -> Bool {
 // Returns the indexes of some bounds that can't all hold, or none if there are heights that suit
 // every bound. They form a loop, in order, that would have to end lower than it began.
 pub fn find_contradiction(node_count: Size, bounds: [Bound]) -> List<Int>? {
+  claim if result is none { can_hold(bounds, node_count) }
+
   network = graph.Network.from_edges(
     node_count,
     bounds.map(bound => (Int(bound.from), Int(bound.to))),
   ) else panic("every bound joins two of the nodes")
   starts = List.filled_by(node_count, node => Int(node))
-  _ = network.bellman_ford(starts, bounds.map(bound => i32(bound.most))) catch cycle {
+  paths = network.bellman_ford(starts, bounds.map(bound => i32(bound.most))) catch cycle {
     return cycle.edges.map(edge => Int(edge))
   }
 
+  // The search isn't proved. But if it missed nothing, its costs are heights that suit every bound.
+  heights = starts.map(node => Height(paths.cost(node) else panic("every node is a start")))
+  if bounds.any(bound => heights[bound.to] - heights[bound.from] > bound.most) {
+    panic("a contradiction was missed")
+  }
+
+  prove all_hold(bounds, heights)
   none
 }
 
