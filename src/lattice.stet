@@ -34,6 +34,40 @@ pub data Point { east: Int = 0, northeast: Int = 0, north: Int = 0, northwest: I
 
 pub const origin = Point {}
 
+// A point for claims to work with, whose numbers can't overflow.
+pub spec data Exact { east: Int, northeast: Int, north: Int, northwest: Int }
+
+pub spec fn Point.exact(self) -> Exact {
+  Exact { east: @east, northeast: @northeast, north: @north, northwest: @northwest }
+}
+
+// How many of its moves go in the direction that's this far counterclockwise from east.
+spec fn Exact.moves(self, eighths: Int) -> Int {
+  match eighths.floor_mod(8) {
+    0 => @east
+    1 => @northeast
+    2 => @north
+    3 => @northwest
+    4 => -@east
+    5 => -@northeast
+    6 => -@north
+    else => -@northwest
+  }
+}
+
+pub spec fn Exact.turned(self, eighths: Int) -> Exact {
+  Exact {
+    east: @moves(-eighths),
+    northeast: @moves(1 - eighths),
+    north: @moves(2 - eighths),
+    northwest: @moves(3 - eighths),
+  }
+}
+
+pub spec fn Exact.flipped(self) -> Exact {
+  Exact { east: @moves(0), northeast: @moves(-1), north: @moves(-2), northwest: @moves(-3) }
+}
+
 // One edge in this direction.
 pub fn Direction.step(self) -> Point { Point { east: 2 }.turned(Int(self)) }
 
@@ -68,9 +102,11 @@ pub fn Point.direction_to(self, other: Point) -> Direction? {
 // Turns counterclockwise about the origin, by 45 degrees for each eighth.
 pub fn Point.turned(self, eighths: Int) -> Point {
   claim result.squared_radius() == @squared_radius()
+  claim result.exact() == @exact().turned(eighths)
 
   var point = self
-  for _ in 0..eighths.floor_mod(8) {
+  for done in 0..eighths.floor_mod(8) {
+    invariant point.exact() == @exact().turned(done)
     invariant point.squared_radius() == @squared_radius()
 
     point = Point {
@@ -87,6 +123,7 @@ pub fn Point.turned(self, eighths: Int) -> Point {
 // Swaps north and south.
 pub fn Point.flipped(self) -> Point {
   claim result.squared_radius() == @squared_radius()
+  claim result.exact() == @exact().flipped()
 
   Point { east: @east, northeast: -@northwest, north: -@north, northwest: -@northeast }
 }
