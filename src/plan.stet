@@ -1,8 +1,10 @@
 // Repeats a wedge around the center, and joins the copies into one plan.
+part plan_rules
+
 import graph
 import ./lattice { Point }
 import ./overlap
-import ./symmetry { Motion }
+import ./symmetry { Motion, Symmetry }
 import ./wedge { Mark, Refusal, Slope, Wedge }
 
 // Vertices that are copies of each other have the same orbit.
@@ -31,6 +33,8 @@ pub data Plan {
 }
 
 pub fn repeat(take wedge: Wedge) -> Plan {
+  claim if succeeds { result.wedge == old wedge and result.is_faithful() }
+
   motions = wedge.symmetry.motions()
   var plan = Plan { wedge }
   plan.add_vertices(motions)
@@ -67,17 +71,49 @@ fn Plan.copy_corners(self, cell: wedge.Cell, motion: Motion) -> [Int; 4] {
 }
 
 fn Plan.add_vertices(edit self, motions: [Motion]) {
+  proved require @wedge.symmetry.is_listed_by(motions), @has_faithful_vertices()
+  claim @has_faithful_vertices()
+
   for point in @wedge.cells.flat_map(cell => cell.corners.map(corner => corner)) {
-    if @find_vertex(point) is not none { continue }
-    for motion in motions {
-      at = motion.apply(@wedge.points[point].at)
-      if @vertex_at.has(at) { continue }
-      @vertex_at[at] = @vertices.size
-      @vertices.push(Vertex { at, orbit: @orbit_count })
+    invariant @has_faithful_vertices()
+
+    at = @wedge.points[point].at
+    if not @vertex_at.has(at) { @add_orbit(at, motions) }
+  }
+}
+
+fn Plan.add_orbit(edit self, original: Point, motions: [Motion]) {
+  proved require @wedge.symmetry.is_listed_by(motions), @has_faithful_vertices()
+  proved require not @vertex_at.has(original)
+  claim @has_faithful_vertices()
+
+  spec earlier = @vertices
+  proof symmetry.a_point_is_its_own_copy(@wedge.symmetry, original)
+  prove every vertex in earlier { not @wedge.symmetry.are_copies(original, vertex.at) }
+  for done, motion in motions {
+    invariant is_indexed(@vertices, @vertex_at) and earlier.is_prefix_of(@vertices)
+    invariant every i in earlier.size..@vertices.size {
+      @vertices[i].orbit == @orbit_count and @wedge.symmetry.are_copies(original, @vertices[i].at)
     }
 
-    @orbit_count += 1
+    invariant every i in 0..done {
+      every at: Point {
+        if motions[i].carries(original, at) { @vertex_at.has(at) }
+      }
+    }
+
+    at = motion.apply(original)
+    prove @wedge.symmetry.are_copies(original, at)
+    if @vertex_at.has(at) { continue }
+    @vertex_at[at] = @vertices.size
+    @vertices.push(Vertex { at, orbit: @orbit_count })
   }
+
+  prove every at: Point {
+    if @wedge.symmetry.are_copies(original, at) { @vertex_at.has(at) }
+  }
+
+  @orbit_count += 1
 }
 
 // A cell that lies across the wedge's border is a copy of itself, and is only added once.

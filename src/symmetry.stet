@@ -82,6 +82,8 @@ pub fn Symmetry.motions(self) -> List<Motion> {
 }
 
 pub spec fn Symmetry.are_copies(self, a: Point, b: Point) -> Bool {
+  opaque
+
   any motion: Motion { @includes(motion) and motion.carries(a, b) }
 }
 
@@ -113,6 +115,7 @@ pub proof fn copies_are_copies_of_each_other(
   a: Point,
   b: Point,
 ) {
+  about symmetry.are_copies(original, a), symmetry.are_copies(original, b)
   claim if symmetry.are_copies(original, a) and symmetry.are_copies(original, b) {
     symmetry.are_copies(a, b)
   }

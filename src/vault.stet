@@ -6,9 +6,11 @@ import ./niches { Frame, Part }
 import ./plan { Cell, Plan, Vertex }
 import ./tally { Tally }
 import ./wedge { Refusal }
+import ./lattice { Point }
 
 // `base` is the orbit of the corner that's farthest from the center. The solution is by orbit.
 pub type Vault { pub readonly plan: Plan, pub readonly base: Size, pub readonly solution: Solution }
+  claim @plan.is_faithful()
   claim is_allowed(@plan, @base, @solution.chosen)
 
   // Each end of a height's range can really be reached, and nothing outside it can.
@@ -28,6 +30,7 @@ spec fn is_allowed(plan: Plan, base: Size, by_orbit: [Height]) -> Bool {
 }
 
 pub fn raise(take plan: Plan) -> Vault {
+  proved require plan.is_faithful()
   claim if succeeds { identical(result.plan, old plan) }
 
   // It only refuses markings that no heights could satisfy.
@@ -77,11 +80,18 @@ pub proof fn free_means_another_is_allowed(vault: Vault, vertex: Size) {
 
   spec orbit = vault.plan.vertices[vertex].orbit
 
-  require orbit < vault.plan.orbit_count
-
   claim vault.elevation(vertex).is_free() == any other: [Height] {
     is_allowed(vault.plan, vault.base, other) and other[orbit] != vault.elevation(vertex).height
   }
+}
+
+// Wherever the symmetry takes a vertex, there's one with the same height and the same range.
+pub proof fn copies_are_equally_high(vault: Vault, vertex: Size, at: Point) {
+  require vertex < vault.plan.vertices.size
+  require vault.plan.wedge.symmetry.are_copies(vault.plan.vertices[vertex].at, at)
+  claim vault.plan.vertex_at.get(at) is some(image)
+    and vault.plan.vertices[image].at == at
+    and vault.elevation(image) == vault.elevation(vertex)
 }
 
 pub fn Vault.parts(self, cell: Cell) -> List<Part> {
