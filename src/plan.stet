@@ -62,10 +62,17 @@ pub fn Plan.first_angle(self, cell: Cell) -> Int {
 
 // Returns the vertex at a copy of one of the wedge's points, or none if no cell has a corner there.
 pub fn Plan.find_vertex(self, point: Int, motion: Motion = Motion {}) -> Size? {
+  claim if is_indexed(@vertices, @vertex_at) and result is some(vertex) {
+    @carries(motion, point, vertex)
+  }
+
   @vertex_at.get(motion.apply(@wedge.points[point].at))
 }
 
 fn Plan.copy_corners(self, cell: wedge.Cell, motion: Motion) -> [Int; 4] {
+  proved require is_indexed(@vertices, @vertex_at)
+  claim every i in 0..4 { @carries(motion, cell.corners[i], result[i]) }
+
   corners = cell.corners.map(point => @find_vertex(point, motion) else panic("corners are placed"))
   [corners[0], corners[1], corners[2], corners[3]]
 }
@@ -118,16 +125,50 @@ fn Plan.add_orbit(edit self, original: Point, motions: [Motion]) {
 
 // A cell that lies across the wedge's border is a copy of itself, and is only added once.
 fn Plan.add_cells(edit self, motions: [Motion]) {
+  proved require @wedge.symmetry.is_listed_by(motions), is_indexed(@vertices, @vertex_at)
+  proved require @cells.is_empty()
+  claim @has_faithful_cells()
+
   var seen = Set<List<Int>>()
-  for motion in motions {
+  for done, motion in motions {
+    invariant is_noted(@cells, seen) and are_different(@cells)
+    invariant every cell in @cells { @is_from_wedge(cell) }
+    invariant every i in 0..done {
+      every original in @wedge.cells { @has_copy_of_cell(original, motions[i]) }
+    }
+
     for source, cell in @wedge.cells {
+      invariant is_noted(@cells, seen) and are_different(@cells)
+      invariant every other in @cells { @is_from_wedge(other) }
+      invariant every i in 0..done {
+        every original in @wedge.cells { @has_copy_of_cell(original, motions[i]) }
+      }
+
+      invariant every i in 0..source { @has_copy_of_cell(@wedge.cells[i], motion) }
+
       var corners = @copy_corners(cell, motion)
       if motion.is_mirrored { corners.swap(1, 3) }
-      if seen.add(corners.sorted()) {
-        @cells.push(Cell { corners, source, is_original: motion == Motion {} })
-      }
+      prove @carries_cell(motion, cell, corners)
+      add_once(edit @cells, edit seen, Cell { corners, source, is_original: motion == Motion {} })
     }
   }
+}
+
+spec fn is_noted(cells: [Cell], seen: Set<List<Int>>) -> Bool {
+  every key: List<Int> {
+    seen.has(key) == (key.is_sorted() and any cell in cells { is_permutation(cell.corners, key) })
+  }
+}
+
+fn add_once(edit cells: List<Cell>, edit seen: Set<List<Int>>, cell: Cell) {
+  proved require is_noted(cells, seen), are_different(cells)
+  claim is_noted(cells, seen) and are_different(cells) and has_cell_at(cells, cell.corners)
+  claim cells == old cells or cells == old cells + [cell]
+  claim every corners: [Int; 4] {
+    if has_cell_at(old cells, corners) { has_cell_at(cells, corners) }
+  }
+
+  if seen.add(cell.corners.sorted()) { cells.push(cell) }
 }
 
 fn Plan.describe(self, cell: Cell) -> Text {
@@ -158,6 +199,8 @@ fn Plan.edge(self, from: Size, to: Size, slope: Slope?, source: Source) -> Edge 
 
 // Every side of every cell, as an unmarked edge, by its two ends.
 fn Plan.sides(self, motions: [Motion]) -> Map<(Int, Int), Edge> {
+  proved require is_indexed(@vertices, @vertex_at)
+
   var sides = Map<(Int, Int), Edge>()
   for motion in motions {
     for cell in @wedge.cells {
