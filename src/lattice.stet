@@ -18,6 +18,8 @@ pub table Direction | word: Str {
 pub data Surd { whole: Int, roots: Int }
 
 pub fn Surd.is_below(self, other: Surd) -> Bool {
+  claim result == is_positive(other.whole - @whole, other.roots - @roots)
+
   // This asks whether whole < roots * √2. Squaring both sides, with their signs, keeps the order.
   whole = i128(@whole - other.whole)
   roots = i128(other.roots - @roots)
@@ -136,7 +138,33 @@ pub fn Point.squared_radius(self) -> Surd {
   }
 }
 
+spec fn Exact.dot(self, other: Exact) -> Int {
+  @east * other.east
+    + @northeast * other.northeast
+    + @north * other.north
+    + @northwest * other.northwest
+}
+
+// The other's squared radius is greater by `whole + roots * √2`, so this asks if that's positive.
+pub spec fn Exact.is_nearer_than(self, other: Exact) -> Bool {
+  opaque
+
+  whole = other.dot(other) - @dot(self)
+  roots = other.dot(other.turned(1)) - @dot(@turned(1))
+  is_positive(whole, roots)
+}
+
+spec fn is_positive(whole: Int, roots: Int) -> Bool {
+  if whole > 0 {
+    roots >= 0 or whole * whole > 2 * roots * roots
+  } else {
+    roots > 0 and 2 * roots * roots > whole * whole
+  }
+}
+
 pub fn Point.is_nearer_than(self, other: Point) -> Bool {
+  claim result == @exact().is_nearer_than(other.exact())
+
   @squared_radius().is_below(other.squared_radius())
 }
 

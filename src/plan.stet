@@ -1,5 +1,5 @@
 // Repeats a wedge around the center, and joins the copies into one plan.
-part plan_rules
+part plan_rules, proofs/repeating
 
 import graph
 import ./lattice { Point }
@@ -41,7 +41,8 @@ pub fn repeat(take wedge: Wedge) -> Plan {
   plan.add_cells(motions)
   plan.check_fit()
   sides = plan.sides(motions)
-  plan.add_edges(sides, motions)
+  plan.add_marked_edges(sides, motions)
+  plan.add_unmarked_edges(sides)
   plan.check_joined()
   plan.openings = 1 - plan.vertices.size + sides.size - plan.cells.size  // Euler's formula.
   plan
@@ -154,12 +155,6 @@ fn Plan.add_cells(edit self, motions: [Motion]) {
   }
 }
 
-spec fn is_noted(cells: [Cell], seen: Set<List<Int>>) -> Bool {
-  every key: List<Int> {
-    seen.has(key) == (key.is_sorted() and any cell in cells { is_permutation(cell.corners, key) })
-  }
-}
-
 fn add_once(edit cells: List<Cell>, edit seen: Set<List<Int>>, cell: Cell) {
   proved require is_noted(cells, seen), are_different(cells)
   claim is_noted(cells, seen) and are_different(cells) and has_cell_at(cells, cell.corners)
@@ -189,7 +184,16 @@ fn Plan.check_fit(self) {
 
 fn unordered(a: Int, b: Int) -> (Int, Int) { (min(a, b), max(a, b)) }
 
+fn Edge.ends(self) -> (Int, Int) { unordered(@from, @to) }
+
+// This is the same for two markings that say the same thing.
+fn Edge.meaning(self) -> (Slope?, (Int, Int)) {
+  (@slope, if @slope == :level { @ends() } else { (@from, @to) })
+}
+
 fn Plan.edge(self, from: Size, to: Size, slope: Slope?, source: Source) -> Edge {
+  claim @has_true_heading(result)
+
   (start, end) = (@vertices[from].at, @vertices[to].at)
   var heading = Heading.sideways
   if end.is_nearer_than(start) { heading = :inward }
@@ -198,47 +202,115 @@ fn Plan.edge(self, from: Size, to: Size, slope: Slope?, source: Source) -> Edge 
 }
 
 // Every side of every cell, as an unmarked edge, by its two ends.
-fn Plan.sides(self, motions: [Motion]) -> Map<(Int, Int), Edge> {
-  proved require is_indexed(@vertices, @vertex_at)
+type Sides = Map<(Int, Int), Edge>
 
-  var sides = Map<(Int, Int), Edge>()
-  for motion in motions {
-    for cell in @wedge.cells {
-      corners = @copy_corners(cell, motion)
-      for i in 0..4 {
-        next = (i + 1) % 4
-        source = Source { line: cell.line, from: cell.corners[i], to: cell.corners[next] }
-        edge = @edge(corners[i], corners[next], none, source)
-        _ = sides.get_or_insert(unordered(edge.from, edge.to), edge)
+fn Plan.sides(self, motions: [Motion]) -> Sides {
+  proved require @wedge.symmetry.is_listed_by(motions), is_indexed(@vertices, @vertex_at)
+  proved require @has_faithful_cells()
+  claim @are_as_given(result)
+  claim every cell in @cells { surround(result, cell.corners) }
+
+  var sides = Sides()
+  for done, motion in motions {
+    invariant @are_as_given(sides)
+    invariant every i in 0..done {
+      every original in @wedge.cells { @surround_copy(sides, original, motions[i]) }
+    }
+
+    for source, cell in @wedge.cells {
+      invariant @are_as_given(sides)
+      invariant every i in 0..done {
+        every original in @wedge.cells { @surround_copy(sides, original, motions[i]) }
       }
+
+      invariant every i in 0..source { @surround_copy(sides, @wedge.cells[i], motion) }
+
+      @add_sides(edit sides, cell, motion)
     }
   }
 
   sides
 }
 
+fn Plan.add_sides(self, edit sides: Sides, cell: wedge.Cell, motion: Motion) {
+  proved require @wedge.symmetry.includes(motion), @wedge.cells.has(cell)
+  proved require is_indexed(@vertices, @vertex_at), @are_as_given(sides)
+  claim @are_as_given(sides) and @surround_copy(sides, cell, motion)
+  claim every ends: (Int, Int) {
+    if (old sides).has(ends) { sides.has(ends) }
+  }
+
+  corners = @copy_corners(cell, motion)
+  for i in 0..4 {
+    invariant @are_as_given(sides)
+    invariant every ends: (Int, Int) {
+      if (old sides).has(ends) { sides.has(ends) }
+    }
+
+    invariant every j in 0..i { sides.has(unordered(corners[j], corners[(j + 1) % 4])) }
+
+    next = (i + 1) % 4
+    source = Source { line: cell.line, from: cell.corners[i], to: cell.corners[next] }
+    edge = @edge(corners[i], corners[next], none, source)
+    prove @is_as_given(edge)
+    _ = sides.get_or_insert(edge.ends(), edge)
+  }
+
+  prove surround(sides, corners)
+}
+
 fn Plan.copy_mark(self, mark: Mark, motion: Motion) -> Edge? {
+  proved require @wedge.symmetry.includes(motion), @wedge.marks.has(mark)
+  proved require is_indexed(@vertices, @vertex_at)
+  claim if result is some(edge) { @is_as_given(edge) and @carries_mark(motion, mark, edge) }
+
   (from, to) = (try @find_vertex(mark.from, motion), try @find_vertex(mark.to, motion))
   @edge(from, to, mark.slope, Source { line: mark.line, from: mark.from, to: mark.to })
 }
 
-fn Plan.add_edges(edit self, sides: Map<(Int, Int), Edge>, motions: [Motion]) {
-  var marked = Set<(Int, Int)>(), seen = Set<(Slope, (Int, Int))>()
-  for motion in motions {
-    for mark in @wedge.marks {
-      edge = @copy_mark(mark, motion) else fail @stray(mark)
-      ends = unordered(edge.from, edge.to)
-      if not sides.has(ends) { fail @stray(mark) }
-      marked.add(ends)
-      if seen.add((mark.slope, if mark.slope is :level { ends } else { (edge.from, edge.to) })) {
-        @edges.push(edge)
+fn Plan.add_marked_edges(edit self, sides: Sides, motions: [Motion]) {
+  proved require @wedge.symmetry.is_listed_by(motions), is_indexed(@vertices, @vertex_at)
+  proved require @edges.is_empty()
+  claim if succeeds { @has_every_mark() and @has_only_marks() }
+
+  var seen = Set<(Slope?, (Int, Int))>()
+  for done, motion in motions {
+    invariant @has_only_marks() and are_meant(@edges, seen)
+    invariant every i in 0..done {
+      every original in @wedge.marks { @has_copy_of_mark(original, motions[i]) }
+    }
+
+    for index, mark in @wedge.marks {
+      invariant @has_only_marks() and are_meant(@edges, seen)
+      invariant every i in 0..done {
+        every original in @wedge.marks { @has_copy_of_mark(original, motions[i]) }
       }
+
+      invariant every i in 0..index { @has_copy_of_mark(@wedge.marks[i], motion) }
+
+      edge = @copy_mark(mark, motion) else fail @stray(mark)
+      if not sides.has(edge.ends()) { fail @stray(mark) }
+      if seen.add(edge.meaning()) { @edges.push(edge) }
+      prove @has_copy_of_mark(mark, motion)
     }
   }
+}
 
-  for ends, edge in sides {
-    if not marked.has(ends) { @edges.push(edge) }
+fn Plan.add_unmarked_edges(edit self, sides: Sides) {
+  proved require @has_every_mark(), @has_only_marks(), @are_as_given(sides)
+  proved require every cell in @cells { surround(sides, cell.corners) }
+  claim @has_faithful_edges()
+
+  marked = Set.of(@edges.map(edge => edge.ends()))
+  unmarked = sides.values().filter(edge => not marked.has(edge.ends()))
+  prove every edge in unmarked {
+    edge.slope is none and @is_as_given(edge) and not has_edge(@edges, edge.ends())
   }
+
+  prove every ends, edge in sides { has_edge(@edges, ends) or unmarked.has(edge) }
+  @edges.append(unmarked)
+  prove every edge in old @edges { @edges.has(edge) }
+  prove every ends, _ in sides { has_edge(@edges, ends) }
 }
 
 fn Plan.stray(self, mark: Mark) -> Refusal {

@@ -1,7 +1,9 @@
 // What it means for a plan to be its wedge, repeated. `repeat` is proved to make such a plan.
 part of plan
 
-pub spec fn Plan.is_faithful(self) -> Bool { @has_faithful_vertices() and @has_faithful_cells() }
+pub spec fn Plan.is_faithful(self) -> Bool {
+  @has_faithful_vertices() and @has_faithful_cells() and @has_faithful_edges()
+}
 
 spec fn Plan.has_faithful_vertices(self) -> Bool {
   is_indexed(@vertices, @vertex_at)
@@ -83,4 +85,74 @@ spec fn are_different(cells: [Cell]) -> Bool {
   every j in 0..cells.size {
     every i in 0..j { not is_permutation(cells[i].corners, cells[j].corners) }
   }
+}
+
+// Every copy of a marking is an edge, and so is every side of every cell. None is made up.
+spec fn Plan.has_faithful_edges(self) -> Bool {
+  (every edge in @edges { @is_as_given(edge) })
+    and @has_every_mark()
+    and @has_every_side()
+    and every edge in @edges { edge.slope is not none or not is_marked(@edges, edge.ends()) }
+}
+
+// The edge is a copy of what its source says, and that's what the wedge has on that line.
+spec fn Plan.is_as_given(self, edge: Edge) -> Bool {
+  is_written(@wedge, edge.source, edge.slope) and @has_true_heading(edge) and any motion: Motion {
+    @wedge.symmetry.includes(motion)
+      and @carries(motion, edge.source.from, edge.from)
+      and @carries(motion, edge.source.to, edge.to)
+  }
+}
+
+spec fn is_written(given: Wedge, source: Source, slope: Slope?) -> Bool {
+  Source { line, from, to } = source
+  if slope is some(marked) {
+    return given.marks.has(Mark { line, slope: marked, from, to })
+  }
+
+  any cell in given.cells {
+    cell.line == line
+      and any i in 0..4 { cell.corners[i] == from and cell.corners[(i + 1) % 4] == to }
+  }
+}
+
+spec fn Plan.has_true_heading(self, edge: Edge) -> Bool {
+  from = @vertices.get(edge.from) else return false
+  to = @vertices.get(edge.to) else return false
+  (edge.heading == :inward) == to.at.exact().is_nearer_than(from.at.exact())
+    and (edge.heading == :outward) == from.at.exact().is_nearer_than(to.at.exact())
+}
+
+spec fn is_marked(edges: [Edge], ends: (Int, Int)) -> Bool {
+  any edge in edges { edge.slope is not none and edge.ends() == ends }
+}
+
+spec fn Plan.has_every_mark(self) -> Bool {
+  every motion: Motion {
+    if @wedge.symmetry.includes(motion) {
+      every mark in @wedge.marks { @has_copy_of_mark(mark, motion) }
+    }
+  }
+}
+
+spec fn Plan.has_copy_of_mark(self, mark: Mark, motion: Motion) -> Bool {
+  any edge in @edges { @carries_mark(motion, mark, edge) }
+}
+
+spec fn Plan.carries_mark(self, motion: Motion, mark: Mark, edge: Edge) -> Bool {
+  is_forward = @carries(motion, mark.from, edge.from) and @carries(motion, mark.to, edge.to)
+  is_backward = @carries(motion, mark.from, edge.to) and @carries(motion, mark.to, edge.from)
+  edge.slope == mark.slope and (is_forward or (is_backward and mark.slope is :level))
+}
+
+spec fn Plan.has_every_side(self) -> Bool {
+  every cell in @cells {
+    every i in 0..4 {
+      has_edge(@edges, unordered(cell.corners[i], cell.corners[(i + 1) % 4]))
+    }
+  }
+}
+
+spec fn has_edge(edges: [Edge], ends: (Int, Int)) -> Bool {
+  any edge in edges { edge.ends() == ends }
 }
