@@ -69,6 +69,7 @@ fn Frame.part_at(self, corner: Corner) -> Part? {
 // One whole part, or two halves.
 pub fn Frame.parts(self) -> List<Part> {
   claim if is_buildable(self) { covers_once(result) }
+  claim every part in result { fits(part, self) }
 
   var parts = List<Part>()
   if @part_at(0) is some(part) { parts.push(part) }
@@ -78,11 +79,33 @@ pub fn Frame.parts(self) -> List<Part> {
   parts
 }
 
-spec fn covers_once(parts: [Part]) -> Bool {
+pub spec fn covers_once(parts: [Part]) -> Bool {
   match parts {
     [whole] => whole.kind.form.halves == 2
     [a, b] => a.kind.form.halves == 1 and b.kind.form.halves == 1 and b.corner == a.corner + 2
     else => false
+  }
+}
+
+// Set in its tier, the part has the cell's angle and reaches each of its corners at the right
+// height.
+pub spec fn fits(part: Part, frame: Frame) -> Bool {
+  own = frame.heights[part.corner]
+  next = frame.heights[(part.corner + 1) % 4]
+  opposite = frame.heights[(part.corner + 2) % 4]
+  previous = frame.heights[(part.corner + 3) % 4]
+  (low, high) = (part.tier - 1, part.tier)
+  if part.kind.angle != (if part.corner is 0 | 2 { frame.angle } else { 4 - frame.angle }) {
+    return false
+  }
+
+  match part.kind.form {
+    :niche => own == high and next == low and opposite == low and previous == low
+    :bracket => own == low and next == high and opposite == high and previous == high
+    :half_niche => own == high and next == low and previous == low
+    :half_bracket => own == low and next == high and previous == high
+    :cove => own == low and next == low and opposite == high and previous == high
+    :panel => own == high and next == high and opposite == high and previous == high
   }
 }
 

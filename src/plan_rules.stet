@@ -38,7 +38,7 @@ spec fn has_true_orbits(symmetry: Symmetry, vertices: [Vertex], orbit_count: Int
 }
 
 // Whether the motion takes this point of the wedge to this vertex.
-spec fn Plan.carries(self, motion: Motion, point: Int, vertex: Int) -> Bool {
+pub spec fn Plan.carries(self, motion: Motion, point: Int, vertex: Int) -> Bool {
   0 <= point < @wedge.points.size
     and 0 <= vertex < @vertices.size
     and motion.carries(@wedge.points[point].at, @vertices[vertex].at)
@@ -145,13 +145,29 @@ spec fn Plan.carries_mark(self, motion: Motion, mark: Mark, edge: Edge) -> Bool 
   edge.slope == mark.slope and (is_forward or (is_backward and mark.slope is :level))
 }
 
-spec fn Plan.has_every_side(self) -> Bool {
-  every cell in @cells {
-    every i in 0..4 {
-      has_edge(@edges, unordered(cell.corners[i], cell.corners[(i + 1) % 4]))
+pub spec fn Plan.is_marked_to_rise(self, from: Int, to: Int) -> Bool {
+  any mark in @wedge.marks {
+    mark.slope is :rising and any motion: Motion {
+      @wedge.symmetry.includes(motion)
+        and @carries(motion, mark.from, from)
+        and @carries(motion, mark.to, to)
     }
   }
 }
+
+spec fn Plan.has_every_side(self) -> Bool {
+  every cell in @cells { has_edges_around(@edges, cell.corners) }
+}
+
+spec fn has_edges_around(edges: [Edge], corners: [Int; 4]) -> Bool {
+  [a, b, c, d] = corners
+  has_edge(edges, unordered(a, b))
+    and has_edge(edges, unordered(b, c))
+    and has_edge(edges, unordered(c, d))
+    and has_edge(edges, unordered(d, a))
+}
+
+pub spec fn Edge.joins(self, a: Int, b: Int) -> Bool { @ends() == unordered(a, b) }
 
 spec fn has_edge(edges: [Edge], ends: (Int, Int)) -> Bool {
   any edge in edges { edge.ends() == ends }

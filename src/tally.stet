@@ -17,10 +17,16 @@ pub fn Tally.count(self, tier: Int, kind: Kind) -> Int { @counts.get((tier, kind
 
 // The tiers that have parts, from the top down.
 pub fn Tally.tiers(self) -> List<Int> {
+  claim result.all_distinct(tier => tier)
+  claim every tier: Int, kind: Kind { @count(tier, kind) == 0 or result.has(tier) }
+
   Set.of(@counts.keys().map(key => key.0)).keys().sorted().reversed()
 }
 
 pub fn Tally.kinds(self) -> List<Kind> {
+  claim result.all_distinct(kind => kind)
+  claim every tier: Int, kind: Kind { @count(tier, kind) == 0 or result.has(kind) }
+
   kinds = Set.of(@counts.keys().map(key => key.1)).keys()
   kinds.sorted_by(kind => (Int(kind.form), kind.angle))
 }
@@ -29,6 +35,13 @@ pub fn Tally.forms(self) -> List<Form> { Set.of(@kinds().map(kind => kind.form))
 
 // A row of headings, a row for each of `tiers`, and a row of totals.
 pub fn Tally.rows(self) -> List<List<Text>> {
+  claim result.size == @tiers().size + 2
+  claim every j, kind in @kinds() { result[0][j + 1] == kind.code() }
+  claim every i, tier in @tiers() {
+    result[i + 1][0] == "{tier}"
+      and every j, kind in @kinds() { shows(result[i + 1][j + 1], @count(tier, kind)) }
+  }
+
   (tiers, kinds) = (@tiers(), @kinds())
   var headings: List<Text> = ["tier"]
   headings.append(kinds.map(kind => kind.code()))
@@ -43,7 +56,14 @@ pub fn Tally.rows(self) -> List<List<Text>> {
   rows
 }
 
+spec fn shows(text: Str, count: Int) -> Bool {
+  if count == 0 { text == "-" } else { text == signed_decimal(count) }
+}
+
 fn row(label: Str, counts: [Int]) -> List<Text> {
+  claim result.size == counts.size + 2 and result[0] == label
+  claim every j, count in counts { shows(result[j + 1], count) }
+
   var cells: List<Text> = [label]
   for count in counts {
     cells.push(if count == 0 { "-" } else { "{count}" })

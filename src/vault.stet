@@ -2,10 +2,11 @@
 import ./choice
 import ./edge_rules { suits_all }
 import ./heights { Height, Solution }
-import ./niches { Frame, Part }
+import ./niches { Corner, Frame, Kind, Part }
 import ./plan { Cell, Plan, Vertex }
+import ./symmetry { Motion }
 import ./tally { Tally }
-import ./wedge { Refusal }
+import ./wedge { Mark, Refusal }
 import ./lattice { Point }
 
 // `base` is the orbit of the corner that's farthest from the center. The solution is by orbit.
@@ -65,7 +66,14 @@ pub data Elevation { height: Height, lowest: Height, highest: Height }
 
 pub fn Elevation.is_free(self) -> Bool { @lowest < @highest }
 
+spec fn Vault.height(self, vertex: Int) -> Height {
+  found = @plan.vertices.get(vertex) else return 0
+  @solution.chosen.get(found.orbit) else 0
+}
+
 pub fn Vault.elevation(self, vertex: Size) -> Elevation {
+  claim result.height == @height(vertex)
+
   orbit = @plan.vertices[vertex].orbit
   Elevation {
     height: @solution.chosen[orbit],
@@ -94,10 +102,82 @@ pub proof fn copies_are_equally_high(vault: Vault, vertex: Size, at: Point) {
     and vault.elevation(image) == vault.elevation(vertex)
 }
 
-pub fn Vault.parts(self, cell: Cell) -> List<Part> {
-  [a, b, c, d] = cell.corners
-  heights = [@elevation(a).height, @elevation(b).height, @elevation(c).height, @elevation(d).height]
-  Frame { heights, angle: @plan.first_angle(cell) }.parts()
+// Every copy of a rising edge climbs exactly one tier, and every copy of a level one is level.
+pub proof fn every_copy_of_a_marking_holds(vault: Vault, mark: Mark, motion: Motion) {
+  require vault.plan.wedge.marks.has(mark), vault.plan.wedge.symmetry.includes(motion)
+  claim any from: Size, to: Size {
+    vault.plan.carries(motion, mark.from, from)
+      and vault.plan.carries(motion, mark.to, to)
+      and vault.height(to) - vault.height(from) == if mark.slope is :rising { 1 } else { 0 }
+  }
 }
 
-pub fn Vault.tally(self) -> Tally { Tally(@plan.cells.flat_map(cell => @parts(cell))) }
+// A cell's side only drops toward the center if it's a copy of an edge that was marked to do that.
+pub proof fn only_a_marking_drops_toward_the_center(
+  vault: Vault,
+  cell: Cell,
+  outer: Corner,
+  inner: Corner,
+) {
+  require vault.plan.cells.has(cell), inner == (outer + 1) % 4 or outer == (inner + 1) % 4
+
+  spec plan = vault.plan
+  spec high = cell.corners[outer]
+  spec low = cell.corners[inner]
+
+  claim if plan.vertices[low].at.exact().is_nearer_than(plan.vertices[high].at.exact())
+      and vault.height(low) < vault.height(high) {
+    plan.is_marked_to_rise(low, high)
+  }
+
+  prove every edge in plan.edges {
+    if edge.joins(low, high)
+        and plan.vertices[low].at.exact().is_nearer_than(plan.vertices[high].at.exact())
+        and vault.height(low) < vault.height(high) {
+      plan.is_marked_to_rise(low, high)
+    }
+  } by {
+    prove edge_rules.suits(plan, edge, vault.solution.chosen)
+  }
+
+  prove any edge in plan.edges { edge.joins(low, high) }
+}
+
+fn Vault.frame(self, cell: Cell) -> Frame {
+  claim every i in 0..4 { result.heights[i] == @height(cell.corners[i]) }
+  claim if @plan.cells.has(cell) { niches.is_buildable(result) }
+
+  [a, b, c, d] = cell.corners
+  heights = [@elevation(a).height, @elevation(b).height, @elevation(c).height, @elevation(d).height]
+  prove every edge in @plan.edges { -1 <= @height(edge.from) - @height(edge.to) <= 1 }
+  Frame { heights, angle: @plan.first_angle(cell) }
+}
+
+pub fn Vault.parts(self, cell: Cell) -> List<Part> {
+  claim if @plan.cells.has(cell) { niches.covers_once(result) }
+  claim every part in result { niches.fits(part, @frame(cell)) }
+
+  @frame(cell).parts()
+}
+
+pub fn Vault.tally(self) -> Tally {
+  claim every tier: Int, kind: Kind {
+    result.count(tier, kind) == @plan.cells.sum(cell => {
+      @parts(cell).count(part => part.tier == tier and part.kind == kind)
+    })
+  }
+
+  var parts = List<Part>()
+  for done, next in @plan.cells {
+    invariant every tier: Int, kind: Kind {
+      parts.count(part => part.tier == tier and part.kind == kind)
+        == @plan.cells[..done].sum(cell => {
+          @parts(cell).count(part => part.tier == tier and part.kind == kind)
+        })
+    }
+
+    parts.append(@parts(next))
+  }
+
+  Tally(parts)
+}
