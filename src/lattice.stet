@@ -70,8 +70,32 @@ pub spec fn Exact.flipped(self) -> Exact {
   Exact { east: @moves(0), northeast: @moves(-1), north: @moves(-2), northwest: @moves(-3) }
 }
 
+pub spec fn Exact.minus(self, other: Exact) -> Exact {
+  Exact {
+    east: @east - other.east,
+    northeast: @northeast - other.northeast,
+    north: @north - other.north,
+    northwest: @northwest - other.northwest,
+  }
+}
+
+pub spec fn one_edge(eighths: Int) -> Exact { Point { east: 2 }.exact().turned(eighths) }
+
+// Whether these run counterclockwise around a square or a rhombus, with this angle at the first.
+pub spec fn is_cell(a: Exact, b: Exact, c: Exact, d: Exact, angle: Int) -> Bool {
+  opaque
+
+  1 <= angle <= 3 and c.minus(b) == d.minus(a) and any side in 0..8 {
+    b.minus(a) == one_edge(side) and d.minus(a) == one_edge(side + angle)
+  }
+}
+
 // One edge in this direction.
-pub fn Direction.step(self) -> Point { Point { east: 2 }.turned(Int(self)) }
+pub fn Direction.step(self) -> Point {
+  claim result.exact() == one_edge(Int(self))
+
+  Point { east: 2 }.turned(Int(self))
+}
 
 pub fn Point.plus(self, other: Point) -> Point {
   Point {
@@ -82,7 +106,11 @@ pub fn Point.plus(self, other: Point) -> Point {
   }
 }
 
-pub fn Point.minus(self, other: Point) -> Point { @plus(other.turned(4)) }
+pub fn Point.minus(self, other: Point) -> Point {
+  claim result.exact() == @exact().minus(other.exact())
+
+  @plus(other.turned(4))
+}
 
 // Both points have to be a whole number of edges from the origin.
 pub fn Point.halfway_to(self, other: Point) -> Point {
@@ -97,6 +125,8 @@ pub fn Point.halfway_to(self, other: Point) -> Point {
 
 // Returns none unless `other` is exactly one edge away.
 pub fn Point.direction_to(self, other: Point) -> Direction? {
+  claim if result is some(direction) { other.exact().minus(@exact()) == one_edge(Int(direction)) }
+
   move = other.minus(self)
   Direction.all.first_where(direction => direction.step() == move)
 }
@@ -181,4 +211,20 @@ pub fn Point.position(self) -> Vec2<F64> {
     F64(@east) + diagonal * F64(@northeast - @northwest),
     F64(@north) + diagonal * F64(@northeast + @northwest),
   ).scale(0.5)
+}
+
+// Four equal sides always make a rhombus, unless they fold back on themselves.
+pub proof fn four_edges_make_a_cell(a: Exact, b: Exact, c: Exact, d: Exact, sides: [Direction; 4]) {
+  require b.minus(a) == one_edge(Int(sides[0])), c.minus(b) == one_edge(Int(sides[1]))
+  require d.minus(c) == one_edge(Int(sides[2])), a.minus(d) == one_edge(Int(sides[3]))
+  require a != c, b != d
+
+  spec turn = (Int(sides[1]) - Int(sides[0])).floor_mod(8)
+
+  claim if turn > 4 { is_cell(a, d, c, b, 8 - turn) } else { is_cell(a, b, c, d, turn) } by {
+    cases sides[0]
+    cases sides[1]
+  }
+
+  prove c.minus(b) == d.minus(a)
 }

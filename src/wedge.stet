@@ -21,11 +21,23 @@ pub type Slope = rising | level
 pub data Mark { line: Int, slope: Slope, from: Int, to: Int }
 
 // The points are measured from the center of the plan.
-pub data Wedge {
-  symmetry: Symmetry,
-  points: List<NamedPoint>,
-  cells: List<Cell>,
-  marks: List<Mark>,
+pub type Wedge {
+  pub readonly symmetry: Symmetry,
+  pub readonly points: List<NamedPoint>,
+  pub readonly cells: List<Cell>,
+  pub readonly marks: List<Mark>,
+}
+  claim every cell in @cells { is_well_shaped(cell, @points) }
+
+// Whether it's a square or a rhombus, whose sides are one edge long and run counterclockwise.
+spec fn is_well_shaped(cell: Cell, points: [NamedPoint]) -> Bool {
+  a = points.get(cell.corners[0]) else return false
+  b = points.get(cell.corners[1]) else return false
+  c = points.get(cell.corners[2]) else return false
+  d = points.get(cell.corners[3]) else return false
+  any angle in 1..4 {
+    lattice.is_cell(a.at.exact(), b.at.exact(), c.at.exact(), d.at.exact(), angle)
+  }
 }
 
 pub fn Wedge.describe(self, cell: Cell) -> Text {
@@ -47,6 +59,8 @@ type Draft {
   cells: List<Cell> = [],
   marks: List<Mark> = [],
 }
+  claim every i, point in @points { @by_place.get(point.at) == i }
+  claim every cell in @cells { is_well_shaped(cell, @points) }
 
 pub fn parse(text: Str) -> Wedge {
   var draft = Draft {}
@@ -162,6 +176,8 @@ fn Draft.read_cell(edit self, outline: Outline, words: [Str]) {
   actual: Outline = if turn is 2 | 6 { :square } else { :rhombus }
   if actual != outline { fail @refusal("these corners make a {actual.name}") }
 
+  spec places = @points.map(point => point.at.exact())
+  proof lattice.four_edges_make_a_cell(places[a], places[b], places[c], places[d], sides)
   was_clockwise = turn > 4
   corners = if was_clockwise { [a, d, c, b] } else { [a, b, c, d] }
   @cells.push(Cell { line: @line, corners, was_clockwise })
