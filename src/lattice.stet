@@ -79,7 +79,11 @@ pub spec fn Exact.minus(self, other: Exact) -> Exact {
   }
 }
 
-pub spec fn one_edge(eighths: Int) -> Exact { Point { east: 2 }.exact().turned(eighths) }
+pub spec fn one_edge(eighths: Int) -> Exact {
+  opaque
+
+  Point { east: 2 }.exact().turned(eighths)
+}
 
 // Whether these run counterclockwise around a square or a rhombus, with this angle at the first.
 pub spec fn is_cell(a: Exact, b: Exact, c: Exact, d: Exact, angle: Int) -> Bool {
@@ -227,4 +231,29 @@ pub proof fn four_edges_make_a_cell(a: Exact, b: Exact, c: Exact, d: Exact, side
   }
 
   prove c.minus(b) == d.minus(a)
+}
+
+// Two cells with the same corners only differ in which one they start from.
+pub proof fn same_corners_come_in_order(
+  a: [Exact; 4],
+  a_angle: Int,
+  b: [Exact; 4],
+  b_angle: Int,
+  shift: Int,
+) {
+  require is_cell(a[0], a[1], a[2], a[3], a_angle), is_cell(b[0], b[1], b[2], b[3], b_angle)
+  require every i in 0..4 { a[i] == b[0] or a[i] == b[1] or a[i] == b[2] or a[i] == b[3] }
+  require 0 <= shift < 4, a[0] == b[shift]
+  claim a[1] == b[(shift + 1) % 4]
+      and a[2] == b[(shift + 2) % 4]
+      and a[3] == b[(shift + 3) % 4]
+      and b_angle == (if shift % 2 == 0 { a_angle } else { 4 - a_angle }) by {
+    cases shift
+    cases b_angle
+  }
+}
+
+pub proof fn a_cell_has_one_angle(a: Exact, b: Exact, c: Exact, d: Exact, angle: Int, other: Int) {
+  about is_cell(a, b, c, d, angle), is_cell(a, b, c, d, other)
+  claim if is_cell(a, b, c, d, angle) and is_cell(a, b, c, d, other) { angle == other }
 }

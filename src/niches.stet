@@ -68,7 +68,7 @@ fn Frame.part_at(self, corner: Corner) -> Part? {
 
 // One whole part, or two halves.
 pub fn Frame.parts(self) -> List<Part> {
-  claim if is_buildable(self) { covers_once(result) }
+  claim if is_buildable(self) { are_right(result, self) }
   claim every part in result { fits(part, self) }
 
   var parts = List<Part>()
@@ -77,6 +77,16 @@ pub fn Frame.parts(self) -> List<Part> {
   if @part_at(2) is some(part) { parts.push(part) }
   if @part_at(3) is some(part) { parts.push(part) }
   parts
+}
+
+// Only a saddle and a flat cell could be filled in two ways. One takes half brackets, and the other
+// is named by its sharpest corner.
+pub spec fn are_right(parts: [Part], frame: Frame) -> Bool {
+  covers_once(parts)
+    and (every part in parts {
+      fits(part, frame) and part.kind != Kind { form: :panel, angle: 3 }
+    })
+    and any part in parts { part.kind.form != :half_niche }
 }
 
 pub spec fn covers_once(parts: [Part]) -> Bool {
@@ -89,7 +99,7 @@ pub spec fn covers_once(parts: [Part]) -> Bool {
 
 // Set in its tier, the part has the cell's angle and reaches each of its corners at the right
 // height.
-pub spec fn fits(part: Part, frame: Frame) -> Bool {
+spec fn fits(part: Part, frame: Frame) -> Bool {
   own = frame.heights[part.corner]
   next = frame.heights[(part.corner + 1) % 4]
   opposite = frame.heights[(part.corner + 2) % 4]
@@ -130,5 +140,57 @@ pub proof fn mirrored_cells_match(frame: Frame, mirrored: Frame) {
   claim every part in frame.parts() {
     spec angle = if part.kind.form is :cove { 4 - part.kind.angle } else { part.kind.angle }
     has_part(mirrored.parts(), Kind { ..part.kind, angle }, part.tier)
+  }
+}
+
+// Whether `image` is the frame, with its first corner moved to `shift`, and perhaps mirrored.
+pub spec fn is_copy(frame: Frame, image: Frame, shift: Int, is_mirrored: Bool) -> Bool {
+  image.angle == (if shift % 2 == 0 { frame.angle } else { 4 - frame.angle }) and every i in 0..4 {
+    frame.heights[i]
+      == image.heights[(if is_mirrored { shift - i } else { shift + i }).floor_mod(4)]
+  }
+}
+
+spec fn matches(part: Part, image: Part, is_mirrored: Bool) -> Bool {
+  angle = if is_mirrored and part.kind.form is :cove {
+    4 - part.kind.angle
+  } else {
+    part.kind.angle
+  }
+
+  image.kind == Kind { ..part.kind, angle } and image.tier == part.tier
+}
+
+// Whether two cells' parts can be paired off.
+pub spec fn do_match(parts: [Part], images: [Part], is_mirrored: Bool) -> Bool {
+  opaque
+
+  match (parts, images) {
+    ([a], [x]) => matches(a, x, is_mirrored)
+    ([a, b], [x, y]) => (matches(a, x, is_mirrored) and matches(b, y, is_mirrored))
+      or (matches(a, y, is_mirrored) and matches(b, x, is_mirrored))
+    else => false
+  }
+}
+
+pub proof fn copied_frames_match(
+  frame: Frame,
+  parts: [Part],
+  image: Frame,
+  images: [Part],
+  is_mirrored: Bool,
+) {
+  require are_right(parts, frame), are_right(images, image)
+  require any shift in 0..4 { is_copy(frame, image, shift, is_mirrored) }
+  claim do_match(parts, images, is_mirrored)
+
+  prove every shift in 0..4 {
+    if is_copy(frame, image, shift, is_mirrored) { do_match(parts, images, is_mirrored) }
+  } by {
+    prove fits(parts[0], frame) and fits(parts[parts.size - 1], frame)
+    prove fits(images[0], image) and fits(images[images.size - 1], image)
+    cases shift
+    cases is_mirrored
+    cases parts[0].corner
   }
 }

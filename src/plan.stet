@@ -1,8 +1,8 @@
 // Repeats a wedge around the center, and joins the copies into one plan.
-part plan_rules, proofs/repeating
+part plan_rules, proofs/images, proofs/repeating
 
 import graph
-import ./lattice { Point }
+import ./lattice { Exact, Point }
 import ./overlap
 import ./symmetry { Motion, Symmetry }
 import ./wedge { Mark, Refusal, Slope, Wedge }
@@ -55,6 +55,10 @@ pub fn Plan.corner_points(self, cell: Cell) -> [Point; 4] {
 
 // The angle at the cell's first corner, in eighths of a turn.
 pub fn Plan.first_angle(self, cell: Cell) -> Int {
+  claim every angle in 1..4 {
+    if @has_angle(cell, angle) { result == angle }
+  }
+
   [corner, next, _, previous] = @corner_points(cell)
   from = corner.direction_to(next) else panic("a side is one edge long")
   to = corner.direction_to(previous) else panic("a side is one edge long")

@@ -1,5 +1,5 @@
 // The turns and reflections that repeat a wedge around the center.
-import ./lattice { Exact, Point }
+import ./lattice { Exact, Point, one_edge }
 
 pub type Folds = Int where it is 1 | 2 | 4 | 8
 
@@ -129,5 +129,61 @@ pub proof fn copies_are_copies_of_each_other(
     }
   } by {
     motions_combine(symmetry, first, second, original.exact())
+  }
+}
+
+// This motion, and then the other.
+pub spec fn Motion.then(self, other: Motion) -> Motion { @on_to(Motion {}).on_to(other) }
+
+pub proof fn motions_follow(symmetry: Symmetry, first: Motion, second: Motion) {
+  require symmetry.includes(first), symmetry.includes(second)
+  claim symmetry.includes(first.then(second))
+  claim every point: Exact {
+    first.then(second).image(point) == second.image(first.image(point))
+  } by {
+    motions_combine(symmetry, first, Motion {}, point)
+    prove Motion {}.image(point) == point
+    motions_combine(symmetry, first.on_to(Motion {}), second, first.image(point))
+  }
+}
+
+pub proof fn motion_keeps_a_cell(
+  motion: Motion,
+  a: Exact,
+  b: Exact,
+  c: Exact,
+  d: Exact,
+  angle: Int,
+) {
+  require lattice.is_cell(a, b, c, d, angle)
+  claim lattice.is_cell(
+    motion.image(a),
+    motion.image(if motion.is_mirrored { d } else { b }),
+    motion.image(c),
+    motion.image(if motion.is_mirrored { b } else { d }),
+    angle,
+  )
+
+  side = range_list(0, 8)
+      .first_where(each => b.minus(a) == one_edge(each) and d.minus(a) == one_edge(each + angle))
+    else return
+  motion_keeps_an_edge(motion, a, b, side)
+  motion_keeps_an_edge(motion, d, c, side)
+  motion_keeps_an_edge(motion, a, d, side + angle)
+  motion_keeps_an_edge(motion, b, c, side + angle)
+  first = motion.direction(if motion.is_mirrored { side + angle } else { side })
+  prove one_edge(first + angle)
+    == one_edge(motion.direction(if motion.is_mirrored { side } else { side + angle }))
+}
+
+spec fn Motion.direction(self, eighths: Int) -> Int {
+  (if @is_mirrored { @eighths - eighths } else { @eighths + eighths }).floor_mod(8)
+}
+
+proof fn motion_keeps_an_edge(motion: Motion, from: Exact, to: Exact, eighths: Int) {
+  require to.minus(from) == one_edge(eighths)
+  claim motion.image(to).minus(motion.image(from)) == one_edge(motion.direction(eighths)) by {
+    cases motion.eighths
+    cases motion.is_mirrored
   }
 }

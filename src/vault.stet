@@ -1,4 +1,6 @@
 // Gives every vertex of a plan its height, and every cell its parts.
+part matching
+
 import ./choice
 import ./edge_rules { suits_all }
 import ./heights { Height, Solution }
@@ -143,9 +145,19 @@ pub proof fn only_a_marking_drops_toward_the_center(
   prove any edge in plan.edges { edge.joins(low, high) }
 }
 
+spec fn Vault.has_frame(self, cell: Cell, frame: Frame) -> Bool {
+  @plan.has_angle(cell, frame.angle)
+    and every i in 0..4 { frame.heights[i] == @height(cell.corners[i]) }
+}
+
 fn Vault.frame(self, cell: Cell) -> Frame {
-  claim every i in 0..4 { result.heights[i] == @height(cell.corners[i]) }
-  claim if @plan.cells.has(cell) { niches.is_buildable(result) }
+  claim if @plan.cells.has(cell) { @has_frame(cell, result) and niches.is_buildable(result) }
+
+  prove if @plan.cells.has(cell) {
+    any angle in 1..4 { @plan.has_angle(cell, angle) }
+  } by {
+    plan.cell_has_an_angle(@plan, cell)
+  }
 
   [a, b, c, d] = cell.corners
   heights = [@elevation(a).height, @elevation(b).height, @elevation(c).height, @elevation(d).height]
@@ -155,7 +167,9 @@ fn Vault.frame(self, cell: Cell) -> Frame {
 
 pub fn Vault.parts(self, cell: Cell) -> List<Part> {
   claim if @plan.cells.has(cell) { niches.covers_once(result) }
-  claim every part in result { niches.fits(part, @frame(cell)) }
+  claim if @plan.cells.has(cell) {
+    any frame: Frame { @has_frame(cell, frame) and niches.are_right(result, frame) }
+  }
 
   @frame(cell).parts()
 }
