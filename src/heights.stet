@@ -46,7 +46,6 @@ pub fn find_contradiction(node_count: Size, bounds: [Bound]) -> List<Int>? {
     panic("a contradiction was missed")
   }
 
-  prove all_hold(bounds, heights)
   none
 }
 
@@ -135,7 +134,6 @@ fn highest_under(ceiling: [Height], bounds: [Bound]) -> List<Height>? {
   var heights = copy ceiling
   proof none_need_be_settled_at_first(bounds, heights)
   for pass in 0..ceiling.size + 1 {
-    invariant is_under(heights, ceiling)
     invariant if can_hold(bounds, ceiling.size) { has_settled(bounds, heights, pass) }
     invariant every other: [Height] {
       if all_hold(bounds, other) and is_under(other, ceiling) { is_under(other, heights) }
@@ -158,18 +156,7 @@ fn lower_once(edit heights: List<Height>, bounds: [Bound]) -> Bool {
   }
 
   var has_moved = false
-  for at, bound in bounds {
-    invariant is_under(heights, old heights)
-    invariant if has_moved { not all_hold(bounds, old heights) } else { heights == old heights }
-    invariant every i in 0..at { is_applied(bounds[i], old heights, heights) }
-    invariant every bed: Bed {
-      if is_bed(bed, bounds, old heights) { is_bed(bed, bounds, heights) }
-    }
-
-    invariant every other: [Height] {
-      if all_hold(bounds, other) and is_under(other, old heights) { is_under(other, heights) }
-    }
-
+  for bound in bounds {
     limit = heights[bound.from] + bound.most
     if heights[bound.to] > limit {
       heights[bound.to] = limit

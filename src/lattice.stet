@@ -225,10 +225,7 @@ pub proof fn four_edges_make_a_cell(a: Exact, b: Exact, c: Exact, d: Exact, side
 
   spec turn = (Int(sides[1]) - Int(sides[0])).floor_mod(8)
 
-  claim if turn > 4 { is_cell(a, d, c, b, 8 - turn) } else { is_cell(a, b, c, d, turn) } by {
-    cases sides[0]
-    cases sides[1]
-  }
+  claim if turn > 4 { is_cell(a, d, c, b, 8 - turn) } else { is_cell(a, b, c, d, turn) }
 
   prove c.minus(b) == d.minus(a)
 }
@@ -244,13 +241,41 @@ pub proof fn same_corners_come_in_order(
   require is_cell(a[0], a[1], a[2], a[3], a_angle), is_cell(b[0], b[1], b[2], b[3], b_angle)
   require every i in 0..4 { a[i] == b[0] or a[i] == b[1] or a[i] == b[2] or a[i] == b[3] }
   require 0 <= shift < 4, a[0] == b[shift]
-  claim a[1] == b[(shift + 1) % 4]
-      and a[2] == b[(shift + 2) % 4]
-      and a[3] == b[(shift + 3) % 4]
-      and b_angle == (if shift % 2 == 0 { a_angle } else { 4 - a_angle }) by {
-    cases shift
-    cases b_angle
+  claim a[1] == b[(shift + 1) % 4] and a[2] == b[(shift + 2) % 4] and a[3] == b[(shift + 3) % 4]
+  claim b_angle == (if shift % 2 == 0 { a_angle } else { 4 - a_angle })
+
+  start_from_the_next(b[0], b[1], b[2], b[3], b_angle)
+  start_from_the_next(b[1], b[2], b[3], b[0], 4 - b_angle)
+  start_from_the_next(b[2], b[3], b[0], b[1], b_angle)
+  angle = if shift % 2 == 0 { b_angle } else { 4 - b_angle }
+  has_one_order(a, a_angle, b[(shift + 1) % 4], b[(shift + 2) % 4], b[(shift + 3) % 4], angle)
+}
+
+proof fn start_from_the_next(a: Exact, b: Exact, c: Exact, d: Exact, angle: Int) {
+  require is_cell(a, b, c, d, angle)
+  claim is_cell(b, c, d, a, 4 - angle)
+
+  prove every side in 0..8 {
+    if b.minus(a) == one_edge(side) and d.minus(a) == one_edge(side + angle) {
+      c.minus(b) == one_edge((side + angle) % 8)
+        and a.minus(b) == one_edge((side + angle) % 8 + (4 - angle))
+    }
+  } by {
+    cases side
   }
+}
+
+proof fn has_one_order(a: [Exact; 4], a_angle: Int, b: Exact, c: Exact, d: Exact, angle: Int) {
+  require is_cell(a[0], a[1], a[2], a[3], a_angle), is_cell(a[0], b, c, d, angle)
+  require [a[0], b, c, d].has(a[1]), [a[0], b, c, d].has(a[3])
+  claim a[1] == b and a[2] == c and a[3] == d and a_angle == angle
+
+  // A diagonal is never one edge long, so the two neighbors could only be swapped.
+  prove every side in 0..11 {
+    one_edge(side) != c.minus(a[0]) and one_edge(side) != a[0].minus(a[0])
+  }
+
+  prove a[1] == b and a[3] == d
 }
 
 pub proof fn a_cell_has_one_angle(a: Exact, b: Exact, c: Exact, d: Exact, angle: Int, other: Int) {

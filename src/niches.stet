@@ -189,8 +189,5 @@ pub proof fn copied_frames_match(
   } by {
     prove fits(parts[0], frame) and fits(parts[parts.size - 1], frame)
     prove fits(images[0], image) and fits(images[images.size - 1], image)
-    cases shift
-    cases is_mirrored
-    cases parts[0].corner
   }
 }

@@ -87,8 +87,6 @@ fn Plan.add_vertices(edit self, motions: [Motion]) {
   claim @has_faithful_vertices()
 
   for point in @wedge.cells.flat_map(cell => cell.corners.map(corner => corner)) {
-    invariant @has_faithful_vertices()
-
     at = @wedge.points[point].at
     if not @vertex_at.has(at) { @add_orbit(at, motions) }
   }
@@ -115,7 +113,6 @@ fn Plan.add_orbit(edit self, original: Point, motions: [Motion]) {
     }
 
     at = motion.apply(original)
-    prove @wedge.symmetry.are_copies(original, at)
     if @vertex_at.has(at) { continue }
     @vertex_at[at] = @vertices.size
     @vertices.push(Vertex { at, orbit: @orbit_count })
@@ -216,13 +213,11 @@ fn Plan.sides(self, motions: [Motion]) -> Sides {
 
   var sides = Sides()
   for done, motion in motions {
-    invariant @are_as_given(sides)
     invariant every i in 0..done {
       every original in @wedge.cells { @surround_copy(sides, original, motions[i]) }
     }
 
     for source, cell in @wedge.cells {
-      invariant @are_as_given(sides)
       invariant every i in 0..done {
         every original in @wedge.cells { @surround_copy(sides, original, motions[i]) }
       }
@@ -247,9 +242,6 @@ fn Plan.add_sides(self, edit sides: Sides, cell: wedge.Cell, motion: Motion) {
   corners = @copy_corners(cell, motion)
   for i in 0..4 {
     invariant @are_as_given(sides)
-    invariant every ends: (Int, Int) {
-      if (old sides).has(ends) { sides.has(ends) }
-    }
 
     invariant every j in 0..i { sides.has(unordered(corners[j], corners[(j + 1) % 4])) }
 
@@ -280,9 +272,6 @@ fn Plan.add_marked_edges(edit self, sides: Sides, motions: [Motion]) {
   var seen = Set<(Slope?, (Int, Int))>()
   for done, motion in motions {
     invariant @has_only_marks() and are_meant(@edges, seen)
-    invariant every i in 0..done {
-      every original in @wedge.marks { @has_copy_of_mark(original, motions[i]) }
-    }
 
     for index, mark in @wedge.marks {
       invariant @has_only_marks() and are_meant(@edges, seen)
@@ -295,7 +284,6 @@ fn Plan.add_marked_edges(edit self, sides: Sides, motions: [Motion]) {
       edge = @copy_mark(mark, motion) else fail @stray(mark)
       if not sides.has(edge.ends()) { fail @stray(mark) }
       if seen.add(edge.meaning()) { @edges.push(edge) }
-      prove @has_copy_of_mark(mark, motion)
     }
   }
 }
@@ -307,13 +295,8 @@ fn Plan.add_unmarked_edges(edit self, sides: Sides) {
 
   marked = Set.of(@edges.map(edge => edge.ends()))
   unmarked = sides.values().filter(edge => not marked.has(edge.ends()))
-  prove every edge in unmarked {
-    edge.slope is none and @is_as_given(edge) and not has_edge(@edges, edge.ends())
-  }
 
-  prove every ends, edge in sides { has_edge(@edges, ends) or unmarked.has(edge) }
   @edges.append(unmarked)
-  prove every edge in old @edges { @edges.has(edge) }
   prove every ends, _ in sides { has_edge(@edges, ends) }
 }
 

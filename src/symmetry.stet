@@ -99,7 +99,6 @@ proof fn motions_combine(symmetry: Symmetry, first: Motion, second: Motion, poin
   claim symmetry.includes(first.on_to(second))
   claim first.on_to(second).image(first.image(point)) == second.image(point) by {
     cases first.eighths
-    cases second.eighths
   }
 }
 
@@ -170,7 +169,6 @@ pub proof fn motion_keeps_a_cell(
   motion_keeps_an_edge(motion, a, b, side)
   motion_keeps_an_edge(motion, d, c, side)
   motion_keeps_an_edge(motion, a, d, side + angle)
-  motion_keeps_an_edge(motion, b, c, side + angle)
   first = motion.direction(if motion.is_mirrored { side + angle } else { side })
   prove one_edge(first + angle)
     == one_edge(motion.direction(if motion.is_mirrored { side } else { side + angle }))
@@ -184,6 +182,5 @@ proof fn motion_keeps_an_edge(motion: Motion, from: Exact, to: Exact, eighths: I
   require to.minus(from) == one_edge(eighths)
   claim motion.image(to).minus(motion.image(from)) == one_edge(motion.direction(eighths)) by {
     cases motion.eighths
-    cases motion.is_mirrored
   }
 }

@@ -4,12 +4,12 @@ part matching
 import ./choice
 import ./edge_rules { suits_all }
 import ./heights { Height, Solution }
+import ./lattice { Point }
 import ./niches { Corner, Frame, Kind, Part }
 import ./plan { Cell, Plan, Vertex }
 import ./symmetry { Motion }
 import ./tally { Tally }
 import ./wedge { Mark, Refusal }
-import ./lattice { Point }
 
 // `base` is the orbit of the corner that's farthest from the center. The solution is by orbit.
 pub type Vault { pub readonly plan: Plan, pub readonly base: Size, pub readonly solution: Solution }

@@ -56,14 +56,12 @@ pub proof fn corners_line_up(plan: Plan, cell: Cell, motion: Motion, image: Cell
 
   cell_has_an_angle(plan, cell)
   cell_has_an_angle(plan, image)
-  prove plan.has_corner_at(image, motion.image(plan.place(cell, 0)))
   prove any i in 0..4 { plan.place(image, i) == motion.image(plan.place(cell, 0)) }
   angle = range_list(1, 4).first_where(each => plan.has_angle(cell, each)) else return
   other = range_list(1, 4).first_where(each => plan.has_angle(image, each)) else return
   shift = range_list(0, 4)
       .first_where(i => plan.place(image, i) == motion.image(plan.place(cell, 0)))
     else return
-  prove plan.has_angle(cell, angle) and plan.has_angle(image, other)
   line_up(plan, cell, motion, image, angle, other, shift)
 }
 
@@ -107,10 +105,7 @@ proof fn line_up(
     plan.orbit(cell, i) == plan.orbit(image, if motion.is_mirrored { shift - i } else { shift + i })
   } by {
     j = (if motion.is_mirrored { shift - i } else { shift + i }).floor_mod(4)
-    prove motion.image(plan.place(cell, i)) == plan.place(image, j) by {
-      cases i
-      cases shift
-    }
+    prove motion.image(plan.place(cell, i)) == plan.place(image, j)
 
     prove plan.wedge.symmetry.are_copies(
       plan.vertices[cell.corners[i]].at,

@@ -83,15 +83,17 @@ proof fn lift(bed: Bed, bounds: [Bound], before: [Height], after: [Height], coun
   require is_bed(bed, bounds, before), touching(bed, before, before.size) >= count
   claim has_settled(bounds, after, count + 1)
 
-  nodes = range_list(0, before.size)
+  // If every node touched the bed, every bound would have held.
   prove any node in 0..before.size { not touches(bed, before, node) }
+
+  nodes = range_list(0, before.size)
   closest = closest_loose(bed, before, after, before.size)
   gap = after[closest] - bed.levels[closest]
   lifted = Bed {
     levels: nodes.map(node => bed.levels[node] + if touches(bed, before, node) { 0 } else { gap }),
   }
 
-  prove is_bed(bed, bounds, after)
+  // Only a bound from a settled node to a lifted one could break, and the pass has applied it.
   prove is_bed(lifted, bounds, after)
   more_touch(bed, before, lifted, after, closest, before.size)
 }
