@@ -141,3 +141,13 @@ test "a plan is as it was sketched, for every symmetry, mirror line and center" 
 test "a random plan is as it was sketched" (recipe: Recipe) {
   expect_as_sketched(sketches.marked(recipe) else return)
 }
+
+test "a carelessly placed cell is refused just when it doesn't fit" (recipe: Recipe) {
+  (sketch, faults) = sketches.careless(recipe) else return
+  text = complaint(sketch.text())
+  expect if faults.is_empty() {
+    text == "accepted"
+  } else {
+    faults.any(fault => text.contains(fault.words))
+  }
+}

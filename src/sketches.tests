@@ -92,6 +92,24 @@ pub fn fully_marked(recipe: Recipe) -> Sketch? {
   sketch
 }
 
+pub table Fault | words: Str {
+  overlap       | " overlaps "
+  partial_edge  | " partway along an edge"
+  in_pieces     | "nothing joins "
+}
+
+// The unmarked wedge, with one more cell put down nearby whether or not it fits.
+pub fn careless(recipe: Recipe) -> (Sketch, List<Fault>)? {
+  var sketch = try unmarked(recipe), rng = random.new(~recipe.seed)
+  var start = rng.choice(sketch.points.keys()) else panic("it has points")
+  for _ in 0..rng.below(5) { start = sketch.step(start, 2 * rng.below(8)) }
+  u = 2 * rng.below(8)
+  v = u + 2 * rng.between(1, 3)
+  faults = sketch.faults_of(cell_at(sketch.points[start], u, v))
+  sketch.add_cell(start, u, v, edit rng)
+  (sketch, faults)
+}
+
 pub fn Sketch.text(self) -> Text { @lines.join("\n") }
 
 // Every turn of these positions, and of their reflection.
@@ -207,37 +225,53 @@ fn Sketch.grow(edit self, edit rng: Rng) {
   var shapes = List.filled_by(24, i => (2 * (i % 8), 2 * (i % 8 + 1 + i / 8)))
   rng.shuffle(edit shapes)
   for (u, v) in shapes {
-    if not @add_tiles([at, at + unit(u), at + unit(u) + unit(v), at + unit(v)]) { continue }
-
-    next = @step(start, u)
-    around = [start, next, @step(next, v), @step(start, v)]
-    (first, way) = (rng.below(4), 1 + 2 * rng.below(2))
-    names = List.filled_by(4, i => around[(first + way * i) % 4])
-    @lines.push("{if v - u == 4 { "square" } else { "rhombus" }} {names.join(" ")}")
-    @cells.push(WrittenCell { line: @lines.size, names })
-    return
+    cell = cell_at(at, u, v)
+    if @faults_of(cell).is_empty() {
+      @add_cell(start, u, v, edit rng)
+      return
+    }
   }
 }
 
-// Adds the cell's copies, unless they'd clash or leave the plan in pieces. The plan is symmetrical,
-// so if one copy fits, they all do.
-fn Sketch.add_tiles(edit self, cell: [Position]) -> Bool {
+fn cell_at(at: Position, u: Int, v: Int) -> List<Position> {
+  [at, at + unit(u), at + unit(u) + unit(v), at + unit(v)]
+}
+
+// Writes the cell from any corner, and either way around. Its sides leave `start` by `u` and `v`.
+fn Sketch.add_cell(edit self, start: Str, u: Int, v: Int, edit rng: Rng) {
+  @tiles = @tiles_with(cell_at(@points[start], u, v))
+  next = @step(start, u)
+  around: List<Text> = [start, next, @step(next, v), @step(start, v)]
+  (first, way) = (rng.below(4), 1 + 2 * rng.below(2))
+  names = List.filled_by(4, i => around[(first + way * i) % 4])
+  @lines.push("{if v - u == 4 { "square" } else { "rhombus" }} {names.join(" ")}")
+  @cells.push(WrittenCell { line: @lines.size, names })
+}
+
+fn Sketch.tiles_with(self, cell: [Position]) -> Map<List<Place>, List<Position>> {
   var tiles = copy @tiles
   for image in @copies(cell) {
-    is_clockwise = (image[1] - image[0]).cross(image[3] - image[0]) < 0
-    tiles[footprint(image)] = if is_clockwise { image.reversed() } else { image }
+    tiles[footprint(image)] = if ruler.degrees_at(image, 0) < 0 { image.reversed() } else { image }
   }
 
-  own = footprint(cell)
+  tiles
+}
+
+// What would be wrong with adding the cell. The plan is symmetrical, so if it fits, its copies do.
+fn Sketch.faults_of(self, cell: [Position]) -> List<Fault> {
+  (tiles, own) = (@tiles_with(cell), footprint(cell))
+  var faults = List<Fault>()
   for places, tile in tiles {
-    if places != own and (ruler.do_overlap(tile, cell) or ruler.meet_partway(tile, cell)) {
-      return false
+    if places == own { continue }
+    if ruler.do_overlap(tile, cell) {
+      faults.push(:overlap)
+    } else if ruler.meet_partway(tile, cell) {
+      faults.push(:partial_edge)
     }
   }
 
-  if not is_one_piece(tiles.keys()) { return false }
-  @tiles = tiles
-  true
+  if faults.is_empty() and not is_one_piece(tiles.keys()) { faults.push(:in_pieces) }
+  faults
 }
 
 fn is_one_piece(cells: [List<Place>]) -> Bool {
