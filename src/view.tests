@@ -1,4 +1,5 @@
 import ./samples { grid, star }
+import ./sketches { Recipe }
 import ./wedge
 
 fn vault_of(text: Str) -> Vault { vault.raise(plan.repeat(wedge.parse(text))) }
@@ -51,4 +52,22 @@ test "the same part is lighter on the side that faces the sun" {
   facing_west = surface.facets(Part { ..part, corner: 1 }, square)[0]
   facing_east = surface.facets(Part { ..part, corner: 3 }, square)[0]
   expect color_of(part, facing_west).g > 2 * color_of(part, facing_east).g
+}
+
+test "from far below, the facets fill the whole plan, and most of it is to the south" (
+  recipe: Recipe,
+) {
+  sketch = sketches.solvable(recipe) else return
+  vault = vault_of(sketch.text())
+  corners = corners_of(vault)
+  patches = visible_patches(vault, corners, vec3(0.0, 0.0, -1e6))
+  seen = patches.sum(patch => area(patch.facet.corners.map(corner => corner.xy())))
+  expect (seen - sketch.tiles.values().sum(tile => area(tile))).abs() < 1e-6
+
+  // It's turned by whole eighths, so it can be off by a sixteenth, whose tangent is 0.414.
+  expect corners.sum(corner => corner.x).abs() <= -0.415 * corners.sum(corner => corner.y) + 1e-6
+}
+
+fn area(corners: [Vec2<F64>]) -> F64 {
+  (corners[2] - corners[0]).cross(corners[3] - corners[1]) / 2
 }
