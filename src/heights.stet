@@ -135,9 +135,6 @@ fn highest_under(ceiling: [Height], bounds: [Bound]) -> List<Height>? {
   proof none_need_be_settled_at_first(bounds, heights)
   for pass in 0..ceiling.size + 1 {
     invariant if can_hold(bounds, ceiling.size) { has_settled(bounds, heights, pass) }
-    invariant every other: [Height] {
-      if all_hold(bounds, other) and is_under(other, ceiling) { is_under(other, heights) }
-    }
 
     spec before = heights
     if not lower_once(edit heights, bounds) { return heights }

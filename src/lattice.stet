@@ -244,6 +244,7 @@ pub proof fn same_corners_come_in_order(
   claim a[1] == b[(shift + 1) % 4] and a[2] == b[(shift + 2) % 4] and a[3] == b[(shift + 3) % 4]
   claim b_angle == (if shift % 2 == 0 { a_angle } else { 4 - a_angle })
 
+  // `b` is a cell from whichever corner it starts, so start it where `a` does.
   start_from_the_next(b[0], b[1], b[2], b[3], b_angle)
   start_from_the_next(b[1], b[2], b[3], b[0], 4 - b_angle)
   start_from_the_next(b[2], b[3], b[0], b[1], b_angle)

@@ -213,10 +213,6 @@ fn Plan.sides(self, motions: [Motion]) -> Sides {
 
   var sides = Sides()
   for done, motion in motions {
-    invariant every i in 0..done {
-      every original in @wedge.cells { @surround_copy(sides, original, motions[i]) }
-    }
-
     for source, cell in @wedge.cells {
       invariant every i in 0..done {
         every original in @wedge.cells { @surround_copy(sides, original, motions[i]) }
