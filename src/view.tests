@@ -1,3 +1,5 @@
+import ./lattice { Point }
+import ./ruler { Position }
 import ./samples { grid, star }
 import ./sketches { Recipe }
 import ./wedge
@@ -44,6 +46,43 @@ test "east is on the right and north at the top, and higher things are farther a
 test "only a lopsided plan is turned to face the eye" {
   expect facing_turn(vault_of(star).plan) == 0
   expect facing_turn(vault_of("{star.replace("symmetry 8", "symmetry 1")}mirror E").plan) == 6
+}
+
+const dome: [u8] = embed "../examples/dome.wedge"
+
+// Writes out the whole dome with no symmetry, but for the cells whose middles are cut away.
+fn dome_without(is_cut: fn(Position) -> Bool) -> Vault {
+  whole = plan.repeat(wedge.parse(dome.utf8_lossy()))
+  var text = "symmetry 1\n", names = List<Text>()
+  for i, vertex in whole.vertices {
+    names.push(if vertex.at == lattice.origin { "O" } else { "P{i}" })
+    if names[i] != "O" { text.add("point {names[i]} = O {walk_to(vertex.at)}\n") }
+  }
+
+  for cell in whole.cells {
+    [a, _, c, _] = whole.corner_points(cell)
+    if is_cut(a.position().mix(c.position(), 0.5)) { continue }
+    outline = if whole.first_angle(cell) == 2 { "square" } else { "rhombus" }
+    text.add("{outline} {cell.corners.map(corner => names[corner]).join(" ")}\n")
+  }
+
+  vault_of(text)
+}
+
+fn walk_to(at: Point) -> Text {
+  legs = [
+    (at.east, "E ", "W "),
+    (at.northeast, "NE ", "SW "),
+    (at.north, "N ", "S "),
+    (at.northwest, "NW ", "SE "),
+  ]
+  legs
+    .map(((halves, on, back)) => (if halves > 0 { on } else { back }).repeat(halves.abs() / 2))
+    .join("")
+}
+
+test "a dome with a doorway in its east side is seen as its plan is" {
+  expect facing_turn(dome_without(at => at.x > 6.5 and at.y.abs() < 2).plan) == 0
 }
 
 test "the same part is lighter on the side that faces the sun" {
