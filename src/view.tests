@@ -1,3 +1,4 @@
+import math { pi }
 import ./lattice { Point }
 import ./ruler { Position }
 import ./samples { grid, star }
@@ -43,7 +44,7 @@ test "east is on the right and north at the top, and higher things are farther a
   expect 0 < camera.project(vec3(1.0, 0.0, 1.0)).x < camera.project(vec3(1.0, 0.0, 0.0)).x
 }
 
-test "only a lopsided plan is turned to face the eye" {
+test "the whole star isn't turned, and a slice of it is" {
   expect facing_turn(vault_of(star).plan) == 0
   expect facing_turn(vault_of("{star.replace("symmetry 8", "symmetry 1")}mirror E").plan) == 6
 }
@@ -85,6 +86,58 @@ test "a dome with a doorway in its east side is seen as its plan is" {
   expect facing_turn(dome_without(at => at.x > 6.5 and at.y.abs() < 2).plan) == 0
 }
 
+// Looks out from the center just past each corner, which is where any gap would begin. Cells that
+// touch the center are left out.
+fn is_surrounded(cells: [List<Position>]) -> Bool {
+  sides = cells
+    .filter(cell => ruler.sides(cell).any(side => side[0].cross(side[1]) < -1e-9))
+    .flat_map(cell => ruler.sides(cell))
+  not sides.is_empty() and sides.all(side => {
+    ray = side[0].rotate(vec2(1.0, 1e-6))
+    sides.any(([from, to]) => from.cross(to) > 0 and from.cross(ray) > 0 and ray.cross(to) > 0)
+  })
+}
+
+fn expect_right_way_up(vault: Vault) {
+  positions = vault.plan.vertices.map(vertex => vertex.at.position())
+  shown = corners_of(vault).map(corner => corner.xy())
+  if is_surrounded(vault.plan.cells.map(cell => cell.corners.map(corner => positions[corner]))) {
+    expect shown == positions
+  } else {
+    // It's turned by whole eighths, so it can be off by a sixteenth, whose tangent is 0.414.
+    expect shown.sum(at => at.x).abs() <= -0.415 * shown.sum(at => at.y) + 1e-6
+  }
+}
+
+test "a vault is turned to face the eye just when it doesn't go all the way around" (
+  recipe: Recipe,
+) {
+  sketch = sketches.solvable(recipe) else return
+  expect_right_way_up(vault_of(sketch.text()))
+}
+
+type Spread = Int where 1 <= it <= 6
+type Radius = Int where 0 <= it <= 8
+
+// Few sketches are both lopsided and whole, so this cuts anything from a doorway to three quarters
+// out of the dome. The cut's bearing and its spread to each side are in sixteenths of a turn.
+test "so is a dome, wherever it's cut and however deeply" (
+  bearing: sketches.Sixteenths,
+  spread: Spread,
+  kept: Radius,
+) {
+  angle = F64(bearing) * pi / 8
+  expect_right_way_up(dome_without(at => {
+    at.length() > F64(kept)
+      and at.dot(vec2(angle.cos(), angle.sin())) > at.length() * (F64(spread) * pi / 8).cos()
+  }))
+}
+
+test "half a dome faces the eye, even if its crown is whole" {
+  kept = each(0.0, 1.0)
+  expect facing_turn(dome_without(at => at.y < 0 and at.length() > kept).plan) == 4
+}
+
 test "the same part is lighter on the side that faces the sun" {
   part = Part { kind: niches.Kind { form: :cove, angle: 2 }, tier: 1, corner: 0 }
   square = [vec2(0.0, 0.0), vec2(1.0, 0.0), vec2(1.0, 1.0), vec2(0.0, 1.0)]
@@ -93,18 +146,13 @@ test "the same part is lighter on the side that faces the sun" {
   expect color_of(part, facing_west).g > 2 * color_of(part, facing_east).g
 }
 
-test "from far below, the facets fill the whole plan, and most of it is to the south" (
-  recipe: Recipe,
-) {
+test "from far below, the facets fill the whole plan" (recipe: Recipe) {
   sketch = sketches.solvable(recipe) else return
   vault = vault_of(sketch.text())
   corners = corners_of(vault)
   patches = visible_patches(vault, corners, vec3(0.0, 0.0, -1e6))
   seen = patches.sum(patch => area(patch.facet.corners.map(corner => corner.xy())))
   expect (seen - sketch.tiles.values().sum(tile => area(tile))).abs() < 1e-6
-
-  // It's turned by whole eighths, so it can be off by a sixteenth, whose tangent is 0.414.
-  expect corners.sum(corner => corner.x).abs() <= -0.415 * corners.sum(corner => corner.y) + 1e-6
 }
 
 fn area(corners: [Vec2<F64>]) -> F64 {
