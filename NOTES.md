@@ -23,5 +23,5 @@
 - A cell or a marking that's given twice, or that's a copy of another, counts once. Two names for one place are refused.
 - A refusal names a cell by its line, and by its corners in counterclockwise order, however they were written.
 - A point needn't be a corner. One that isn't has no height, and isn't drawn.
-- A vault that doesn't go all the way around is turned in the view, so that its inside faces the eye. The plan always has north at the top.
+- A vault that doesn't go all the way around is turned in the view, so that its inside faces the eye. It goes all the way around if there's a cell in every direction from the center, besides those that touch the center. Then the view has north at the top, as the plan always does.
 - Earlier drawings in the folder are replaced, one at a time. If the wedge's own file is one of them, it's refused.

@@ -1,5 +1,6 @@
 // Draws the vault in perspective, as someone standing under it would see it.
 import markup
+import math { tau }
 import shading { Rgb }
 import vectors { Vec2, vec2, vec3 }
 import ./lattice
@@ -42,9 +43,38 @@ fn Camera.project(self, spot: Spot) -> Vec2<F64> {
   vec2(ray.x, ray.dot(down)).scale(1 / ray.dot(@forward))
 }
 
+// Far more than a float's rounding, and far less than any gap that could be seen.
+const slack = 1e-9
+
+// Whether there's a cell in every direction from the center. Only the sides that face the center
+// count, so a cell that touches it doesn't: even half a vault may have a whole crown.
+fn goes_around(plan: Plan) -> Bool {
+  var arcs = List<(F64, F64)>()  // The bearings that each side lies between, counterclockwise.
+  for cell in plan.cells {
+    corners = plan.corner_points(cell).map(corner => corner.position())
+    for i, to in corners {
+      from = corners[(i + 1) % 4]
+      if from.cross(to) <= slack { continue }
+      start = from.y.atan2(from.x)
+      arcs.push((start, start + from.cross(to).atan2(from.dot(to))))
+    }
+  }
+
+  (_, last_end) = arcs.max_by(((_, end)) => end) else return false
+  var reached = last_end - tau
+  for (start, end) in arcs.sorted_by(((start, _)) => start) {
+    if start > reached + slack { return false }
+    reached = max(reached, end)
+  }
+
+  true
+}
+
 // The eighths of a turn that put most of the plan to the south, so that a half vault faces the eye.
 // It's 0 for a plan that goes all the way around.
 fn facing_turn(plan: Plan) -> Int {
+  if goes_around(plan) { return 0 }
+
   var sum = lattice.origin, best = 0
   for vertex in plan.vertices { sum = sum.plus(vertex.at) }
   for eighths in 1..8 {
