@@ -18,13 +18,11 @@ fn distance_to(triangle: [Spot; 3], eye: Spot, ray: Spot) -> F64? {
   if is_inside { distance } else { none }
 }
 
-test "no facet is painted over one that is in front of it" {
-  vault =
-    vault_of(each("{star}", "{star}rise F C\nlevel C A\nrise O A", "{grid}rise B F G\nrise B H G"))
+// Returns how many facets were painted.
+fn check_painting_order(vault: Vault) -> Int {
   corners = corners_of(vault)
   eye = Camera.under(corners).eye
   patches = visible_patches(vault, corners, eye)
-  expect patches.size > 30
   for i, near in patches {
     for later in patches[i + 1..] {
       [a, b, c, d] = later.facet.corners
@@ -35,6 +33,19 @@ test "no facet is painted over one that is in front of it" {
       }
     }
   }
+
+  patches.size
+}
+
+test "no facet is painted over one that is in front of it" {
+  vault =
+    vault_of(each("{star}", "{star}rise F C\nlevel C A\nrise O A", "{grid}rise B F G\nrise B H G"))
+  expect check_painting_order(vault) > 30
+}
+
+test "nor in a random vault" (recipe: Recipe) {
+  sketch = sketches.solvable(recipe) else return
+  expect check_painting_order(vault_of(sketch.text())) > 0
 }
 
 test "east is on the right and north at the top, and higher things are farther away" {
