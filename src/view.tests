@@ -43,7 +43,7 @@ test "no facet is painted over one that is in front of it" {
   expect check_painting_order(vault) > 30
 }
 
-test "nor in a random vault" (recipe: Recipe) {
+test "a random vault is painted from back to front" (recipe: Recipe) {
   sketch = sketches.solvable(recipe) else return
   expect check_painting_order(vault_of(sketch.text())) > 0
 }
@@ -132,7 +132,7 @@ type Radius = Int where 0 <= it <= 8
 
 // Few sketches are both lopsided and whole, so this cuts anything from a doorway to three quarters
 // out of the dome. The cut's bearing and its spread to each side are in sixteenths of a turn.
-test "so is a dome, wherever it's cut and however deeply" (
+test "a cut dome is turned just when the cut leaves a direction open" (
   bearing: sketches.Sixteenths,
   spread: Spread,
   kept: Radius,
