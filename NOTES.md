@@ -1,11 +1,8 @@
 # Notes
 
 ## Open questions about the spec
-- **May a marked edge rise away from the center?** The spec says that tiers climb toward the center, but real vaults have side domes and hanging points. For now a marking may rise either way, and only an unmarked edge is kept from dropping toward the center.
-- **What are heights measured from?** The spec doesn't say. For now the corner farthest from the center is at 0, and a height is "chosen freely" if the markings allow more than one value for it, measured from there.
-- **Is a gap in the plan a mistake?** For now it's an opening, such as a skylight, and the report counts the openings so that a forgotten cell is noticed.
-- **Should cells match under a symmetry that the wedge doesn't give?** For now only the `symmetry` and `mirror` lines count. A plan that's its own mirror image but has no `mirror` line can get different free heights, and so different niches, on its two sides. The command could find such symmetries itself, or warn of them.
-- **May a free height be below the outermost corner, when the markings don't force that?** For now it may. With examples/dome.wedge's markings replaced by `rise B2 J2`, B2 is put at -1 although 0 is allowed, which makes a tier 0. The other way is to lift the points above it.
+- **Should a run without a size warn of old plates?** Without a size everything is as before, so for now it leaves earlier plates and templates.svg beside the new plan and view, and says nothing. They may be of another vault.
+- **Is `plate02.svg` named as a plate?** For now only a name that the command could have made is, since a removal can't be undone. So `plate02.svg`, `plate-0.svg` and `Plate2.svg` are left alone, and so is a folder of any name.
 
 ## Rules that must always hold
 1. Every vertex has one whole-number height. An edge that I marked as rising climbs exactly one tier, and one that I marked as level stays level.
@@ -15,8 +12,16 @@
 5. A height is called free exactly when my markings would allow another.
 6. My cells never overlap, and the parts that are counted cover each cell exactly once.
 7. A wedge that's refused leaves my earlier drawings alone.
+8. Every part is marked on exactly one plate, its own tier's. Its footprint is wood on that plate and all above it, and hole on all below.
+9. What's drawn on a plate or a template is true to size within 0.01 mm, and a plate has the printed cut length and loose pieces.
+10. A plan never exceeds my span.
+11. A size never changes a height or a part.
+12. A run with a size leaves no plate that it didn't make, and removes nothing else. My wedge's own file is never replaced or removed.
 
 ## Other rules
+- A marking may rise away from the center, and a free height may lie below the outermost corner even where the markings don't force that.
+- A gap with cells all around it is an opening, even if some of those cells only touch at a corner.
+- Only the `symmetry` and `mirror` lines count. A plan that's its own mirror image but has no `mirror` line can get different niches on its two sides.
 - If several corners are equally far from the center, heights are measured from the one that the cells mention first, and from its copies.
 - Tier n lies between the heights n - 1 and n, and a flat panel counts in the tier below it. So a point that hangs below the outermost corner has a negative height, and there can be a tier 0 or -1.
 - Each range is for one point by itself. Two free points can't always take any values from their ranges together.
@@ -26,4 +31,7 @@
 - A refusal names a cell by its line, and by its corners in counterclockwise order, however they were written.
 - A point needn't be a corner. One that isn't has no height, and isn't drawn.
 - A vault that doesn't go all the way around is turned in the view, so that its inside faces the eye. It goes all the way around if there's a cell in every direction from the center, besides those that touch the center. Then the view has north at the top, as the plan always does.
-- Earlier drawings in the folder are replaced, one at a time. If the wedge's own file is one of them, it's refused.
+- A size's numbers are plain digits, so `+30`, `30.`, `30.00` and `3e1` are refused.
+- No cut crosses another, or passes through a point twice. Two holes that touch at a corner get a path each.
+- A mark's lettering shrinks to fit on its wood, however small that makes it.
+- Earlier drawings in the folder are replaced, one at a time, after any old plates have been removed. If the wedge's own file is one of either, it's refused.
