@@ -20,12 +20,21 @@ pub type Slope = rising | level
 // `from` and `to` are indexes of points. A rising edge is higher at `to`.
 pub data Mark { line: Int, slope: Slope, from: Int, to: Int }
 
+// A length from 1 to 10,000 mm, in tenths of a millimeter.
+pub type Tenths = Int where 10 <= it <= 100_000
+
+pub type Measure = edge | span
+
+// `length` is that of an edge or of the span, and `tier` is a tier's height.
+pub data Sizing { line: Int, measure: Measure, length: Tenths, tier: Tenths }
+
 // The points are measured from the center of the plan.
 pub type Wedge {
   pub readonly symmetry: Symmetry,
   pub readonly points: List<NamedPoint>,
   pub readonly cells: List<Cell>,
   pub readonly marks: List<Mark>,
+  pub readonly sizing: Sizing?,
 }
   claim every cell in @cells { is_well_shaped(cell, @points) }
 
@@ -53,6 +62,7 @@ type Draft {
   folds: Folds? = none,
   mirror: Axis? = none,
   center: Point? = none,
+  sizing: Sizing? = none,
   points: List<NamedPoint> = [],
   by_name: Map<Text, Int> = Map(),
   by_place: Map<Point, Int> = Map(),
@@ -79,6 +89,7 @@ pub fn parse(text: Str) -> Wedge {
     points: draft.points.map(point => NamedPoint { name: point.name, at: point.at.minus(center) }),
     cells: draft.cells,
     marks: draft.marks,
+    sizing: draft.sizing,
   }
 }
 
@@ -94,8 +105,9 @@ fn Draft.read_statement(edit self, keyword: Str, words: [Str]) {
     "rhombus" => @read_cell(:rhombus, words)
     "rise" => @read_marks(:rising, words)
     "level" => @read_marks(:level, words)
+    "size" => @read_size(words)
     else => fail @refusal(
-      "\"{keyword}\" isn't symmetry, mirror, center, point, square, rhombus, rise or level"
+      "\"{keyword}\" isn't symmetry, mirror, center, point, square, rhombus, rise, level or size"
     )
   }
 }
@@ -121,6 +133,26 @@ fn Draft.read_center(edit self, words: [Str]) {
   if @center is not none { fail @refusal("the center is already given") }
   [first, second] = words else fail @refusal("name the two points that the center is between")
   @center = @points[@find(first)].at.halfway_to(@points[@find(second)].at)
+}
+
+fn Draft.read_size(edit self, words: [Str]) {
+  if @sizing is not none { fail @refusal("the size is already given") }
+  usage = "write a size like \"size edge 30 tier 40\" or \"size span 400 tier 40\""
+  [word, length, "tier", tier] = words else fail @refusal(usage)
+  measure = Measure.from_name(word) else fail @refusal(usage)
+  @sizing = Sizing { line: @line, measure, length: @tenths(length), tier: @tenths(tier) }
+}
+
+fn Draft.tenths(self, word: Str) -> Tenths {
+  parse_tenths(word)
+    else fail @refusal("\"{word}\" isn't a number from 1 to 10000, with one decimal at most")
+}
+
+fn parse_tenths(word: Str) -> Tenths? {
+  (whole, fraction) = word.cut('.')
+  tenth = fraction else "0"
+  if tenth.size != 1 { return none }
+  Tenths.of(try "{whole}{tenth}".parse_digits(10))
 }
 
 fn Draft.read_point(edit self, words: [Str]) {

@@ -38,7 +38,10 @@ test "points are measured from the center" {
 
 test "a mistake is refused with its line" {
   (line, message) = each(
-    ("arch A", "\"arch\" isn't symmetry, mirror, center, point, square, rhombus, rise or level"),
+    (
+      "arch A",
+      "\"arch\" isn't symmetry, mirror, center, point, square, rhombus, rise, level or size",
+    ),
     ("symmetry 4", "the symmetry is already given"),
     ("mirror up", "a mirror takes one direction, such as E, ENE or NE"),
     ("center O", "name the two points that the center is between"),
@@ -60,8 +63,53 @@ test "a mistake is refused with its line" {
   expect complaint("{start}{line}") == "line 6: {message}"
 }
 
+test "a size is read in tenths of a millimeter" {
+  expect parse(start).sizing is none
+  expect parse("{start}size edge 30 tier 12.5").sizing
+    == Sizing { line: 6, measure: :edge, length: 300, tier: 125 }
+  expect parse("size span 10000.0 tier 1  # The limits.\n{start}").sizing
+    == Sizing { line: 1, measure: :span, length: 100_000, tier: 10 }
+}
+
+test "a size in any other form is refused" {
+  words = each(
+    "",
+    "edge 30",
+    "tier 40 edge 30",
+    "width 30 tier 40",
+    "edge 30 height 40",
+    "edge 30 tier 40 mm",
+  )
+  expect complaint("{start}size {words}")
+    == `line 6: write a size like "size edge 30 tier 40" or "size span 400 tier 40"`
+}
+
+test "a size's numbers are plain, in range, and have one decimal at most" {
+  bad = each(
+    "0.9",
+    "10000.1",
+    "99999999999999999999",
+    "30.25",
+    "30.00",
+    "30.",
+    ".5",
+    "3.0.0",
+    "+30",
+    "-30",
+    "3e1",
+    "1,000",
+    "1_000",
+    "30mm",
+    "30.x",
+  )
+  words = each("edge {bad} tier 40", "span {bad} tier 40", "edge 30 tier {bad}")
+  expect complaint("{start}size {words}")
+    == "line 6: \"{bad}\" isn't a number from 1 to 10000, with one decimal at most"
+}
+
 expect complaint("") == "add a line such as \"symmetry 8\""
 expect complaint("symmetry 4") == "there is no square or rhombus"
 expect complaint("symmetry 6") == "line 1: the symmetry has to be 1, 2, 4 or 8"
 expect complaint("mirror E\nmirror N") == "line 2: the mirror is already given"
 expect complaint("center O O\ncenter O O") == "line 2: the center is already given"
+expect complaint("size edge 3 tier 4\nsize edge 3 tier 4") == "line 2: the size is already given"
