@@ -4,6 +4,7 @@ import io
 import ./plan
 import ./plan_drawing
 import ./report
+import ./scale
 import ./sheet
 import ./vault
 import ./view
@@ -25,9 +26,10 @@ fn build(options: Options) {
 
   (input, folder) = (options.wedge.path(), options.folder.path())
   built = vault.raise(plan.repeat(wedge.parse(io.read_text(input))))
+  real_size = scale.of(built.plan)
   tally = built.tally()
   summary = report.summary(built, tally)
-  drawings = [("plan.svg", plan_drawing.draw(built)), ("view.svg", view.draw(built))]
+  drawings = [("plan.svg", plan_drawing.draw(built)), ("view.svg", view.draw(built, real_size))]
   for (name, _) in drawings {
     if io.is_same_file(input, "{folder}/{name}") {
       fail Refusal { message: "saving {name} would overwrite the wedge" }

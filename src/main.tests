@@ -86,6 +86,23 @@ test "it never saves over the wedge" with scenarios {
   })
 }
 
+test "a size changes the view, and not the plan" with scenarios {
+  with_wedge(star, () => {
+    write_file("sized", "{star}size edge 30 tier 10")
+    expect run_command("in a").exit_code == 0 and run_command("sized b").exit_code == 0
+    expect read_file("a/plan.svg") == read_file("b/plan.svg")
+    expect read_file("a/view.svg") != read_file("b/view.svg")
+  })
+}
+
+test "a bad size is refused with its line, and nothing is saved" with scenarios {
+  with_wedge("# A star.\nsize {each("span 4.8", "edge 30.25")} tier 40\n{star}", () => {
+    outcome = run_command("in out")
+    expect outcome.exit_code == 1 and outcome.stdout == ""
+    expect outcome.stderr.starts_with("honeycomb: line 2: ") and read_file("out/plan.svg") is none
+  })
+}
+
 const examples = embed "../examples/"
 
 test "every example but the contradiction makes a vault" with scenarios {

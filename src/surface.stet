@@ -5,8 +5,6 @@ import ./niches { Form, Part }
 
 pub type Spot = Vec3<F64>
 
-pub const tier_height = 1.35
-
 // The curve of a rising edge, as (how far along it, how far up), both from 0 to 1. It starts as an
 // upright wall, and then leans over into half of a pointed arch.
 const profile: List<(F64, F64)> = [
@@ -50,12 +48,12 @@ fn ribs_of(form: Form) -> List<(Int, Int)> {
 }
 
 // `cell` has the positions of the cell's corners in the plan.
-pub fn facets(part: Part, cell: [Vec2<F64>]) -> List<Facet> {
+pub fn facets(part: Part, cell: [Vec2<F64>], tier_height: F64) -> List<Facet> {
   corners = List.filled_by(4, i => cell[(part.corner + i) % 4])
-  if part.kind.form is :panel { return [panel(part.tier, corners)] }
+  if part.kind.form is :panel { return [panel(part.tier, corners, tier_height)] }
 
-  curves =
-    ribs_of(part.kind.form).map(((low, high)) => curve(part.tier, corners[low], corners[high]))
+  curves = ribs_of(part.kind.form)
+    .map(((low, high)) => curve(part.tier, corners[low], corners[high], tier_height))
   var facets = List<Facet>()
   for i in 1..curves.size {
     (left, right) = (curves[i - 1], curves[i])
@@ -79,13 +77,13 @@ pub fn facets(part: Part, cell: [Vec2<F64>]) -> List<Facet> {
   facets
 }
 
-fn curve(tier: Int, low: Vec2<F64>, high: Vec2<F64>) -> List<Spot> {
+fn curve(tier: Int, low: Vec2<F64>, high: Vec2<F64>, tier_height: F64) -> List<Spot> {
   profile.map(((along, up)) => {
     Vec3.of(low.scale(1 - along) + high.scale(along), (F64(tier - 1) + up) * tier_height)
   })
 }
 
-fn panel(tier: Int, corners: [Vec2<F64>]) -> Facet {
+fn panel(tier: Int, corners: [Vec2<F64>], tier_height: F64) -> Facet {
   spots = corners.map(corner => Vec3.of(corner, F64(tier) * tier_height))
   Facet {
     corners: [spots[0], spots[1], spots[2], spots[3]],

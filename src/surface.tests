@@ -2,6 +2,8 @@ import math { pi }
 import vectors { vec2 }
 import ./niches { Angle, Frame }
 
+const tier_height = 0.8
+
 fn outline(angle: Angle) -> List<Vec2<F64>> {
   slant = vec2((F64(angle) * pi / 4).cos(), (F64(angle) * pi / 4).sin())
   [vec2(0.0, 0.0), vec2(1.0, 0.0), vec2(1.0, 0.0) + slant, slant]
@@ -12,7 +14,7 @@ test "every cell's facets face the room, cover its floor once, and follow its si
   if (b - c).abs() > 1 or (c - d).abs() > 1 { return }
   frame = Frame { heights: [0, b, c, d], angle: each(1, 2, 3) }
   cell = outline(frame.angle)
-  all = frame.parts().flat_map(part => facets(part, cell))
+  all = frame.parts().flat_map(part => facets(part, cell, tier_height))
 
   var area = 0.0
   for facet in all {
@@ -35,7 +37,7 @@ test "every cell's facets face the room, cover its floor once, and follow its si
       }
 
       if low < high {
-        spots = curve(high, cell[from], cell[to])
+        spots = curve(high, cell[from], cell[to], tier_height)
         for spot in spots[if is_foot { 2 } else { 0 }..] { expect has_corner(all, spot) }
       }
     }

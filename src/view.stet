@@ -6,12 +6,16 @@ import vectors { Vec2, vec2, vec3 }
 import ./lattice
 import ./niches { Part }
 import ./plan { Plan }
+import ./scale { Scale }
 import ./sheet { Bounds, Picture, Pixel }
 import ./surface { Facet, Spot }
 import ./vault { Vault }
 
 const picture_size = 940.0
 const padding = 30.0
+
+// In edges, for a wedge that gives no size.
+const usual_tier_height = 1.35
 
 // The eye is this far north of the middle, and this far below the lowest corner, as fractions of
 // the plan's width.
@@ -99,12 +103,12 @@ data Patch { facet: Facet, color: Rgb }
 
 // The facets that face the eye, farthest first. Every line of sight climbs, so nothing can be
 // hidden by a higher layer.
-fn visible_patches(vault: Vault, corners: [Spot], eye: Spot) -> List<Patch> {
+fn visible_patches(vault: Vault, corners: [Spot], eye: Spot, tier_height: F64) -> List<Patch> {
   var patches = List<Patch>()
   for cell in vault.plan.cells {
     outline = cell.corners.map(corner => corners[corner].xy())
     for part in vault.parts(cell) {
-      for facet in surface.facets(part, outline) {
+      for facet in surface.facets(part, outline, tier_height) {
         if facet.normal().dot(eye - facet.middle()) > 0 {
           patches.push(Patch { facet, color: color_of(part, facet) })
         }
@@ -116,18 +120,19 @@ fn visible_patches(vault: Vault, corners: [Spot], eye: Spot) -> List<Patch> {
   patches
 }
 
-fn corners_of(vault: Vault) -> List<Spot> {
+fn corners_of(vault: Vault, tier_height: F64) -> List<Spot> {
   turn = facing_turn(vault.plan)
   List.filled_by(vault.plan.vertices.size, vertex => {
     position = vault.plan.vertices[vertex].at.turned(turn).position()
-    vec3(position.x, position.y, F64(vault.elevation(vertex).height) * surface.tier_height)
+    vec3(position.x, position.y, F64(vault.elevation(vertex).height) * tier_height)
   })
 }
 
-pub fn draw(vault: Vault) -> Picture {
-  corners = corners_of(vault)
+pub fn draw(vault: Vault, real_size: Scale?) -> Picture {
+  tier_height = real_size.map(real => real.tier_mm() / real.edge_mm()) else usual_tier_height
+  corners = corners_of(vault, tier_height)
   camera = Camera.under(corners)
-  patches = visible_patches(vault, corners, camera.eye)
+  patches = visible_patches(vault, corners, camera.eye, tier_height)
 
   // The curves bulge past the corners, so both are kept in the frame.
   spots = corners + patches.flat_map(patch => patch.facet.corners.map(corner => corner))

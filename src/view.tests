@@ -3,7 +3,7 @@ import ./lattice { Point }
 import ./ruler { Position }
 import ./samples { grid, star }
 import ./sketches { Recipe }
-import ./wedge
+import ./wedge { Tenths }
 
 fn vault_of(text: Str) -> Vault { vault.raise(plan.repeat(wedge.parse(text))) }
 
@@ -19,10 +19,10 @@ fn distance_to(triangle: [Spot; 3], eye: Spot, ray: Spot) -> F64? {
 }
 
 // Returns how many facets were painted.
-fn check_painting_order(vault: Vault) -> Int {
-  corners = corners_of(vault)
+fn check_painting_order(vault: Vault, tier_height: F64 = usual_tier_height) -> Int {
+  corners = corners_of(vault, tier_height)
   eye = Camera.under(corners).eye
-  patches = visible_patches(vault, corners, eye)
+  patches = visible_patches(vault, corners, eye, tier_height)
   for i, near in patches {
     for later in patches[i + 1..] {
       [a, b, c, d] = later.facet.corners
@@ -46,6 +46,31 @@ test "no facet is painted over one that is in front of it" {
 test "a random vault is painted from back to front" (recipe: Recipe) {
   sketch = sketches.solvable(recipe) else return
   expect check_painting_order(vault_of(sketch.text())) > 0
+}
+
+test "a random vault is painted from back to front, whatever its proportions" (
+  recipe: Recipe,
+  edge: Tenths,
+  tier: Tenths,
+) {
+  sketch = sketches.solvable(recipe) else return
+  expect check_painting_order(vault_of(sketch.text()), F64(tier) / F64(edge)) > 0
+}
+
+test "the view has a size's proportions, and nothing else of it" {
+  vault = vault_of("{star}rise F C\nlevel C A")
+  usual = draw(vault, none).body.xml()
+  expect draw(vault, Scale { edge: 200, tier: 270 }).body.xml() == usual
+  expect draw(vault, Scale { edge: 270, tier: 200 }).body.xml() != usual
+}
+
+test "the facets reach the highest corner, whatever the proportions" {
+  (vault, tier_height) = (vault_of("{star}rise F C\nlevel C A"), each(1e-4, 0.5, 1e4))
+  corners = corners_of(vault, tier_height)
+  patches = visible_patches(vault, corners, Camera.under(corners).eye, tier_height)
+  heights = patches.flat_map(patch => patch.facet.corners.map(corner => corner.z))
+  expect heights.max() == 2 * tier_height and corners.map(corner => corner.z).max() == heights.max()
+  expect heights.all(height => height >= 0)
 }
 
 test "east is on the right and north at the top, and higher things are farther away" {
@@ -111,7 +136,7 @@ fn is_surrounded(cells: [List<Position>]) -> Bool {
 
 fn expect_right_way_up(vault: Vault) {
   positions = vault.plan.vertices.map(vertex => vertex.at.position())
-  shown = corners_of(vault).map(corner => corner.xy())
+  shown = corners_of(vault, usual_tier_height).map(corner => corner.xy())
   if is_surrounded(vault.plan.cells.map(cell => cell.corners.map(corner => positions[corner]))) {
     expect shown == positions
   } else {
@@ -152,16 +177,16 @@ test "half a dome faces the eye, even if its crown is whole" {
 test "the same part is lighter on the side that faces the sun" {
   part = Part { kind: niches.Kind { form: :cove, angle: 2 }, tier: 1, corner: 0 }
   square = [vec2(0.0, 0.0), vec2(1.0, 0.0), vec2(1.0, 1.0), vec2(0.0, 1.0)]
-  facing_west = surface.facets(Part { ..part, corner: 1 }, square)[0]
-  facing_east = surface.facets(Part { ..part, corner: 3 }, square)[0]
+  facing_west = surface.facets(Part { ..part, corner: 1 }, square, usual_tier_height)[0]
+  facing_east = surface.facets(Part { ..part, corner: 3 }, square, usual_tier_height)[0]
   expect color_of(part, facing_west).g > 2 * color_of(part, facing_east).g
 }
 
 test "from far below, the facets fill the whole plan" (recipe: Recipe) {
   sketch = sketches.solvable(recipe) else return
   vault = vault_of(sketch.text())
-  corners = corners_of(vault)
-  patches = visible_patches(vault, corners, vec3(0.0, 0.0, -1e6))
+  corners = corners_of(vault, usual_tier_height)
+  patches = visible_patches(vault, corners, vec3(0.0, 0.0, -1e6), usual_tier_height)
   seen = patches.sum(patch => area(patch.facet.corners.map(corner => corner.xy())))
   expect (seen - sketch.tiles.values().sum(tile => area(tile))).abs() < 1e-6
 }
