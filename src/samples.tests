@@ -30,3 +30,22 @@ pub const grid = """
   square O A B C
 
   """
+
+// Four squares by four, whose center hangs one tier below the rim.
+pub const pendant = """
+  symmetry 4
+  mirror E
+  point A = O E
+  point B = O N
+  point C = A N
+  point D = A E
+  point F = C E
+  point G = C N
+  point H = F N
+  square O A C B
+  square A D F C
+  square C F H G
+  rise O A C
+  level A D F H
+
+  """

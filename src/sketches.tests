@@ -92,6 +92,60 @@ pub fn fully_marked(recipe: Recipe) -> Sketch? {
   sketch
 }
 
+// A crooked grid of cells with some left out, whose every side is marked so that a few points hang
+// down. It has far more openings, loose pieces and cells that only touch than the others do.
+pub fn rugged(seed: u32) -> Sketch? {
+  var sketch = blank(Recipe { folds: 1, mirror: none, center: :origin, seed })
+  var rng = random.new(seed), heights = Map<Text, Int>()
+  tips = List.filled_by(3, _ => Tip {
+    x: rng.below(7),
+    y: rng.below(7),
+    height: rng.below(3),
+    is_square: rng.below(2) == 0,
+  })
+
+  columns = List.filled_by(6, _ => 14 + 2 * rng.below(2))
+  var row: List<Text> = ["O"]
+  for x, u in columns { row.push(sketch.step(row[x], u)) }
+  for y in 0..=6 {
+    for x, name in row { heights[name] = height_among(tips, x, y) }
+    v = 18 + 2 * rng.below(2)
+    for x, u in columns {
+      if y < 6 and rng.below(9) > 0 { sketch.add_cell(row[x], u, v, edit rng) }
+    }
+
+    row = row.map(name => sketch.step(name, v))
+  }
+
+  for cell in copy sketch.cells {
+    for i in 0..4 {
+      ends = [cell.names[i], cell.names[(i + 1) % 4]].sorted_by(name => heights[name])
+      sketch.mark(ends, heights[ends[1]] - heights[ends[0]])
+    }
+  }
+
+  if sketch.cells.is_empty() or not is_one_piece(sketch.tiles.keys()) { none } else { sketch }
+}
+
+// A hanging point of the grid. The tiers around it are squares or diamonds.
+data Tip { x: Int, y: Int, height: Int, is_square: Bool }
+
+fn height_among(tips: [Tip], x: Int, y: Int) -> Int {
+  var height = 4
+  for tip in tips {
+    (across, along) = ((x - tip.x).abs(), (y - tip.y).abs())
+    height =
+      min(height, tip.height + if tip.is_square { max(across, along) } else { across + along })
+  }
+
+  height
+}
+
+// One of either kind.
+pub fn varied(recipe: Recipe) -> Sketch? {
+  if recipe.seed % 2 == 0 { rugged(recipe.seed) } else { solvable(recipe) }
+}
+
 pub table Fault | words: Str {
   overlap       | " overlaps "
   partial_edge  | " partway along an edge"

@@ -1,0 +1,127 @@
+// Works out the boards that the vault is stacked from: one at each height, with the parts above it
+// cut out.
+import graph
+import vectors { Vec2, vec2 }
+import ./niches { Part }
+import ./outlines { Outline, Side }
+import ./scale { Scale }
+import ./sheet { Bounds }
+import ./vault { Vault }
+
+// The wood all around the plan, in millimeters.
+pub const border_width = 10.0
+
+// The corners run counterclockwise from the part's own.
+pub data Footprint { part: Part, corners: Outline }
+
+// Each stretch of the board is one of these. The outside is all that's around the plan.
+type Region = footprint(Size) | opening | outside
+
+// Where two regions meet. Each is listed twice, once from either end.
+data Joint { side: Side, left: Region, right: Region }
+
+// The positions are those of the vertices, in millimeters from the board's southwest corner.
+pub type Stack {
+  pub readonly scale: Scale,
+  pub readonly lowest: Int,
+  pub readonly highest: Int,
+  pub readonly board: Vec2<F64>,
+  pub readonly positions: List<Vec2<F64>>,
+  pub readonly footprints: List<Footprint>,
+  joints: List<Joint>,
+}
+
+pub fn Stack.new(vault: Vault, scale: Scale) -> Stack {
+  vertices = vault.plan.vertices
+  heights = List.filled_by(vertices.size, vertex => Int(vault.elevation(vertex).height))
+  from_center = vertices.map(vertex => vertex.at.position().scale(scale.edge_mm()))
+  (bounds, border) = (Bounds(from_center), vec2(border_width, border_width))
+  positions = from_center.map(position => position - bounds.low + border)
+  footprints = footprints_of(vault)
+  Stack {
+    scale,
+    lowest: heights.min() else panic("a vault has corners"),
+    highest: heights.max() else panic("a vault has corners"),
+    board: bounds.size() + border.scale(2),
+    joints: joints_between(footprints, positions),
+    positions,
+    footprints,
+  }
+}
+
+fn footprints_of(vault: Vault) -> List<Footprint> {
+  var footprints = List<Footprint>()
+  for cell in vault.plan.cells {
+    for part in vault.parts(cell) {
+      corners = part.corners().map(corner => cell.corners[corner])
+      footprints.push(Footprint { part, corners })
+    }
+  }
+
+  footprints
+}
+
+fn joints_between(footprints: [Footprint], positions: [Vec2<F64>]) -> List<Joint> {
+  var on_left = Map<Side, Region>()
+  for index, footprint in footprints {
+    for side in outlines.sides_of(footprint.corners) { on_left[side] = :footprint(index) }
+  }
+
+  // The plan is in one piece, so each gap has one outline. Only the outside's runs clockwise.
+  bare = on_left.keys().map(((from, to)) => (to, from)).filter(side => not on_left.has(side))
+  for gap in outlines.trace(bare, positions) {
+    region: Region = if outlines.area(gap, positions) < 0 { :outside } else { :opening }
+    for side in outlines.sides_of(gap) { on_left[side] = region }
+  }
+
+  on_left.map((side, left) => Joint { side, left, right: on_left[(side.1, side.0)] })
+}
+
+// The plates' numbers, from the top down.
+pub fn Stack.numbers(self) -> List<Int> {
+  List.filled_by(@highest - @lowest + 1, below => @highest - below)
+}
+
+// How far a plate is above the lowest one, in tenths of a millimeter.
+pub fn Stack.level(self, plate: Int) -> Int { (plate - @lowest) * @scale.tier }
+
+fn Stack.is_wood(self, region: Region, plate: Int) -> Bool {
+  match region {
+    :footprint(index) => @footprints[index].part.tier <= plate
+    :opening => false
+    :outside => true
+  }
+}
+
+// Where wood meets hole, with the wood on the left. The board's outline isn't among them.
+pub fn Stack.cuts(self, plate: Int) -> List<Side> {
+  @joints
+    .filter(joint => @is_wood(joint.left, plate) and not @is_wood(joint.right, plate))
+    .map(joint => joint.side)
+}
+
+// In millimeters.
+pub fn Stack.cut_length(self, plate: Int) -> F64 {
+  @cuts(plate).sum(((from, to)) => (@positions[to] - @positions[from]).length())
+}
+
+// The pieces of wood that aren't joined to the border. Each is a list of indexes of footprints.
+pub fn Stack.loose_pieces(self, plate: Int) -> List<List<Int>> {
+  border = @footprints.size
+  var joined = graph.UnionFind.new()
+  for joint in @joints {
+    :footprint(index) = joint.left else continue
+    if @is_wood(joint.left, plate) and @is_wood(joint.right, plate) {
+      _ = joined.union(index, if joint.right is :footprint(other) { other } else { border })
+    }
+  }
+
+  var pieces = Map<Int, List<Int>>()
+  for index in 0..@footprints.size {
+    if @is_wood(:footprint(index), plate) and joined.find(index) != joined.find(border) {
+      pieces.get_or_insert(joined.find(index), []).push(index)
+    }
+  }
+
+  pieces.values()
+}
