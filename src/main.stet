@@ -3,6 +3,7 @@ import cli
 import io
 import ./plan
 import ./plan_drawing
+import ./plates { Stack }
 import ./report
 import ./scale
 import ./sheet
@@ -27,6 +28,7 @@ fn build(options: Options) {
   (input, folder) = (options.wedge.path(), options.folder.path())
   built = vault.raise(plan.repeat(wedge.parse(io.read_text(input))))
   real_size = scale.of(built.plan)
+  stack = real_size.map(real => Stack(built, real))
   tally = built.tally()
   summary = report.summary(built, tally)
   drawings = [("plan.svg", plan_drawing.draw(built)), ("view.svg", view.draw(built, real_size))]
@@ -41,7 +43,7 @@ fn build(options: Options) {
     io.save("{folder}/{name}", sheet.compose(picture, summary, tally))
   }
 
-  io.write_stdout(report.write(built, tally))
+  io.write_stdout(report.write(built, tally, stack))
 }
 
 fn main() -> u8 {

@@ -1,6 +1,6 @@
 // These tests run the real main on a simulated machine.
 import server/scenarios { CommandResult, read_file, run_command, write_file }
-import ./samples { grid, star }
+import ./samples { grid, pendant, skylight, star }
 
 fn with_wedge(text: Str, scene: fn()) {
   scenarios.run(main, autostart: false, files: [("in", text)], scene)
@@ -84,6 +84,80 @@ test "it never saves over the wedge" with scenarios {
     expect run_command("{name} .") == CommandResult { exit_code: 1, stderr }
     expect read_file(name) == star and read_file(other) is none
   })
+}
+
+// A size only adds the plates to the end of the report.
+fn expect_plates(text: Str, size: Str, plates: Str) {
+  with_wedge(text, () => {
+    stdout = "{run_command("in out").stdout}\n{plates}\n"
+    write_file("in", "{text}{size}")
+    expect run_command("in out") == CommandResult { stdout }
+  })
+}
+
+const dome: [u8] = embed "../examples/dome.wedge"
+const room: [u8] = embed "../examples/room.wedge"
+
+test "a size adds the plates to the report" with scenarios {
+  plates = """
+    Plates, in mm: edge 30.0, tier 40.0, board 164.9 by 164.9
+    plate  level    cut  loose
+        2   80.0    0.0      0
+        1   40.0  480.0      0
+        0    0.0  480.0      0
+    """
+  expect_plates("{star}rise F C\nlevel C A\n", "size edge 30 tier 40", plates)
+}
+
+test "the dome's plates are reported for a span" with scenarios {
+  plates = """
+    Plates, in mm: edge 24.2, tier 25.5, board 418.9 by 418.9
+    plate  level     cut  loose
+        6  153.0     0.0      0
+        5  127.5   387.2      0
+        4  102.0   387.2      0
+        3   76.5   718.3      0
+        2   51.0  1161.6      0
+        1   25.5  1140.3      0
+        0    0.0  1548.8      0
+    """
+  expect_plates(dome.utf8_lossy(), "size span 400 tier 25.5", plates)
+}
+
+test "the room's plates are reported for a span" with scenarios {
+  plates = """
+    Plates, in mm: edge 25.7, tier 28.0, board 319.6 by 319.6
+    plate  level     cut  loose
+        5  140.0     0.0      0
+        4  112.0   411.2      0
+        3   84.0   822.4      0
+        2   56.0  1233.6      0
+        1   28.0  1439.2      0
+        0    0.0  1439.2      0
+    """
+  expect_plates(room.utf8_lossy(), "size span 300 tier 28", plates)
+}
+
+test "a hanging center has a plate below 0, and a loose piece" with scenarios {
+  plates = """
+    Plates, in mm: edge 20.0, tier 12.5, board 100.0 by 100.0
+    plate  level    cut  loose
+        1   25.0    0.0      0
+        0   12.5  433.1      1
+       -1    0.0  320.0      0
+    """
+  expect_plates(pendant, "size edge 20 tier 12.5", plates)
+}
+
+test "a skylight is cut out of every plate" with scenarios {
+  plates = """
+    Plates, in mm: edge 25.1, tier 30.0, board 120.4 by 95.3
+    plate  level    cut  loose
+        2   60.0  150.6      0
+        1   30.0  292.6      0
+        0    0.0  351.4      0
+    """
+  expect_plates(skylight, "size span 100.4 tier 30", plates)
 }
 
 test "a size changes the view, and not the plan" with scenarios {

@@ -1,10 +1,14 @@
 // The text that the command prints about a vault.
+import decimal
 import unicode { Align }
+import ./plates { Stack }
 import ./tally { Tally }
 import ./vault { Vault }
 
-pub fn write(vault: Vault, tally: Tally) -> Text {
-  "{summary(vault, tally)}\n\n{parts_section(tally)}\n{heights_section(vault)}"
+pub fn write(vault: Vault, tally: Tally, stack: Stack?) -> Text {
+  var text = "{summary(vault, tally)}\n\n{parts_section(tally)}\n{heights_section(vault)}"
+  if stack is some(sized) { text.add("\n{plates_section(sized)}") }
+  text
 }
 
 pub fn summary(vault: Vault, tally: Tally) -> Text {
@@ -42,4 +46,16 @@ fn heights_section(vault: Vault) -> Text {
 
   base_name = base else panic("every vertex is a copy of a named point")
   "Heights, in tiers above {base_name}\n{unicode.format_table(rows, [:left, :right])}"
+}
+
+fn plates_section(stack: Stack) -> Text {
+  var rows: List<List<Text>> = [["plate", "level", "cut", "loose"]]
+  for plate in stack.numbers() {
+    (level, cut) = (decimal.text(stack.level(plate), 1), stack.cut_length(plate).to_fixed(1))
+    rows.push(["{plate}", level, cut, "{stack.loose_pieces(plate).size}"])
+  }
+
+  board = "board {stack.board.x.to_fixed(1)} by {stack.board.y.to_fixed(1)}"
+  lengths = unicode.format_table(rows, List.filled(rows[0].size, Align.right))
+  "Plates, in mm: {stack.scale.describe()}, {board}\n{lengths}"
 }

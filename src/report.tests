@@ -1,7 +1,7 @@
 import ./pieces
 import ./plan
 import ./sketches { Recipe, Sketch }
-import ./wedge
+import ./wedge { Tenths }
 
 fn vault_of(text: Str) -> Vault { vault.raise(plan.repeat(wedge.parse(text))) }
 
@@ -48,7 +48,7 @@ test "of two corners that are equally far out, heights are measured from the one
 test "the printed counts are of the parts that the printed heights call for" (recipe: Recipe) {
   sketch = sketches.solvable(recipe) else return
   built = vault_of(sketch.text())
-  [first_line, counts, key, heights] = write(built, built.tally())
+  [first_line, counts, key, heights] = write(built, built.tally(), none)
       .split_text("\n\n")
       .map(text => "{text}")
     else panic("a report has four sections")
@@ -80,4 +80,14 @@ const digits = ascii_set("0123456789")
 // The words on each line below a section's heading.
 fn rows_in(section: Str) -> List<List<Text>> {
   section.lines()[1..].map(line => line.words().map(word => "{word}"))
+}
+
+test "a size changes no height and no part" (recipe: Recipe, edge: Tenths, tier: Tenths) {
+  sketch = sketches.solvable(recipe) else return
+  plain = vault_of(sketch.text())
+  sized =
+    vault_of("{sketch.text()}\nsize edge {decimal.text(edge, 1)} tier {decimal.text(tier, 1)}")
+  expect sized.plan.cells.map(cell => sized.parts(cell))
+    == plain.plan.cells.map(cell => plain.parts(cell))
+  expect write(sized, sized.tally(), none) == write(plain, plain.tally(), none)
 }

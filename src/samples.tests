@@ -49,3 +49,28 @@ pub const pendant = """
   level A D F H
 
   """
+
+// Ten squares around a skylight of 2 by 1.
+pub const skylight = """
+  symmetry 2
+  mirror E
+  point A = O E
+  point B = A N
+  point C = B E
+  point D = A E
+  point F = B N
+  point G = C N
+  point H = O N
+  point J = H N
+  point K = O W
+  center K B
+  square A D C B
+  square B C G F
+  square H B F J
+  rise G C B
+  rise G F B
+  level F J
+  level C D
+  level H B A
+
+  """

@@ -11,6 +11,10 @@ pub fn Scale.edge_mm(self) -> F64 { F64(@edge) / 10 }
 
 pub fn Scale.tier_mm(self) -> F64 { F64(@tier) / 10 }
 
+pub fn Scale.describe(self) -> Text {
+  "edge {decimal.text(@edge, 1)}, tier {decimal.text(@tier, 1)}"
+}
+
 // Returns none if the wedge gives no size.
 pub fn of(plan: Plan) -> Scale? {
   sizing = try plan.wedge.sizing
