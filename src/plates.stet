@@ -85,6 +85,13 @@ pub fn Stack.numbers(self) -> List<Int> {
 // How far a plate is above the lowest one, in tenths of a millimeter.
 pub fn Stack.level(self, plate: Int) -> Int { (plate - @lowest) * @scale.tier }
 
+// The indexes of the footprints whose parts are glued beneath a plate.
+pub fn Stack.marked(self, plate: Int) -> List<Int> {
+  List
+    .filled_by(@footprints.size, index => index)
+    .filter(index => @footprints[index].part.tier == plate)
+}
+
 fn Stack.is_wood(self, region: Region, plate: Int) -> Bool {
   match region {
     :footprint(index) => @footprints[index].part.tier <= plate
