@@ -7,7 +7,7 @@ pub type Spot = Vec3<F64>
 
 // The curve of a rising edge, as (how far along it, how far up), both from 0 to 1. It starts as an
 // upright wall, and then leans over into half of a pointed arch.
-const profile: List<(F64, F64)> = [
+pub const profile: List<(F64, F64)> = [
   (0.0, 0.0),
   (0.0, 0.2),
   (0.0, 0.38),

@@ -31,6 +31,8 @@ pub fn Tally.kinds(self) -> List<Kind> {
   kinds.sorted_by(kind => (Int(kind.form), kind.angle))
 }
 
+pub fn Tally.total(self, kind: Kind) -> Int { @tiers().sum(tier => @count(tier, kind)) }
+
 pub fn Tally.forms(self) -> List<Form> { Set.of(@kinds().map(kind => kind.form)).keys() }
 
 // A row of headings, a row for each of `tiers`, and a row of totals.
@@ -52,7 +54,7 @@ pub fn Tally.rows(self) -> List<List<Text>> {
     rows.push(row("{tier}", kinds.map(kind => @count(tier, kind))))
   }
 
-  rows.push(row("all", kinds.map(kind => tiers.sum(tier => @count(tier, kind)))))
+  rows.push(row("all", kinds.map(kind => @total(kind))))
   rows
 }
 

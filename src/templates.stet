@@ -1,0 +1,106 @@
+// Draws a template for each kind of part, true to size and seen as the plan is.
+import markup
+import math { pi }
+import vectors { vec2 }
+import ./niches { Kind, Part }
+import ./scale { Scale }
+import ./sheet { Bounds }
+import ./surface
+import ./tally { Tally }
+import ./true_size { Spot, label, letter_width, number, points }
+
+// In millimeters. The page fits across A4 or Letter paper, unless one figure is too wide for that.
+const usual_width = 190.0
+const gap = 6.0
+const font_size = 3.5
+const bar_length = 50.0
+
+// A footprint starts at the part's own corner.
+type Style = footprint | curve | bar
+
+data Figure { style: Style, spots: List<Spot>, caption: Text }
+
+pub fn draw(tally: Tally, scale: Scale) -> Text {
+  var page = Page { dot_radius: min(1.2, scale.edge_mm() / 10) }
+  page.write("Templates, in mm: {scale.describe()}")
+  page.write("Seen from below. A dot marks the part's own corner.")
+  for kind in tally.kinds() {
+    caption = "{kind.code()} x {tally.total(kind)}"
+    page.place(Figure { style: :footprint, spots: footprint(kind, scale), caption })
+  }
+
+  curve = surface.profile.map(((along, up)) => vec2(along * scale.edge_mm(), -up * scale.tier_mm()))
+  page.place(Figure { style: :curve, spots: curve, caption: "rising edge" })
+  bar = [vec2(0.0, 0.0), vec2(bar_length, 0.0)]
+  page.place(Figure { style: :bar, spots: bar, caption: "{bar_length} mm" })
+  page.finish()
+}
+
+// The side that leaves the part's own corner counterclockwise runs to the right.
+fn footprint(kind: Kind, scale: Scale) -> List<Spot> {
+  angle = F64(kind.angle) * pi / 4
+  (first, last) = (vec2(1.0, 0.0), vec2(angle.cos(), -angle.sin()))
+  cell = [vec2(0.0, 0.0), first, first + last, last]
+  Part { kind, tier: 0, corner: 0 }.corners().map(corner => cell[corner].scale(scale.edge_mm()))
+}
+
+// It's filled in rows. `next` is the top left corner of the next figure, if that fits in the row.
+type Page {
+  dot_radius: F64,
+  next: Spot = vec2(gap, gap),
+  size: Spot = vec2(0.0, 0.0),
+  footprints: List<Html> = [],
+  dots: List<Html> = [],
+  curves: List<Html> = [],
+  bars: List<Html> = [],
+  labels: List<Html> = [],
+}
+
+fn width_of(text: Str) -> F64 { F64(text.size) * letter_width * font_size }
+
+// Returns the top left corner of a free space of this size.
+fn Page.reserve(edit self, space: Spot) -> Spot {
+  if @next.x > gap and @next.x + space.x + gap > usual_width { @next = vec2(gap, @size.y) }
+  corner = @next
+  @size = @size.max(corner + space + vec2(gap, gap))
+  @next.x += space.x + gap
+  corner
+}
+
+// On a row of its own.
+fn Page.write(edit self, text: Str) {
+  space = vec2(width_of(text), font_size)
+  @labels.push(label(@reserve(space) + space.scale(0.5), font_size, text))
+  @next = vec2(gap, @size.y)
+}
+
+fn Page.place(edit self, figure: Figure) {
+  bounds = Bounds(figure.spots)
+  space = vec2(max(bounds.size().x, width_of(figure.caption)), bounds.size().y + 2 * font_size)
+  corner = @reserve(space)
+  shift = corner + vec2((space.x - bounds.size().x) / 2, 0.0) - bounds.low
+  spots = figure.spots.map(spot => spot + shift)
+  @labels.push(
+    label(corner + vec2(space.x / 2, space.y - font_size / 2), font_size, figure.caption)
+  )
+  match figure.style {
+    :footprint => {
+      @footprints.push("<polygon points='{points(spots)}'/>\n")
+      (x, y, radius) = (number(spots[0].x), number(spots[0].y), number(@dot_radius))
+      @dots.push("<circle cx='{x}' cy='{y}' r='{radius}'/>\n")
+    }
+    :curve => @curves.push("<polyline points='{points(spots)}'/>\n")
+    :bar => @bars.push("<polyline points='{points(spots)}'/>\n")
+  }
+}
+
+fn Page.finish(self) -> Text {
+  body: Html = """
+    <g id="footprints" fill="none" stroke="#000" stroke-width="0.2">{@footprints}</g>
+    <g id="corners">{@dots}</g>
+    <g id="curve" fill="none" stroke="#000" stroke-width="0.2">{@curves}</g>
+    <g id="bar" fill="none" stroke="#000" stroke-width="2">{@bars}</g>
+    <g id="labels">{@labels}</g>
+    """
+  true_size.page("Templates", @size, body)
+}
