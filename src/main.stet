@@ -3,21 +3,26 @@ import cli
 import io
 import ./plan
 import ./plan_drawing
+import ./plate_drawing
 import ./plates { Stack }
 import ./report
 import ./scale
 import ./sheet
+import ./templates
 import ./vault
 import ./view
 import ./wedge { Refusal }
 
 // Builds a muqarnas vault from one wedge of its plan, draws it, and prints its parts and heights.
 data Options {
-  wedge: cli.File,   // the wedge's points, cells and markings
-  folder: cli.File,  // where to save plan.svg and view.svg
+  wedge: cli.File,  // the wedge's points, cells, markings and size
+  // where to save plan.svg and view.svg, and with a size, the plates and templates.svg
+  folder: cli.File,
 }
 
 Options is cli.Cli { wedge as "WEDGE", folder as "FOLDER" }
+
+const templates_name = "templates.svg"
 
 fn build(options: Options) {
   // Nothing is saved unless the wedge has made a vault, and nothing is touched if it's refused.
@@ -32,7 +37,13 @@ fn build(options: Options) {
   tally = built.tally()
   summary = report.summary(built, tally)
   drawings = [("plan.svg", plan_drawing.draw(built)), ("view.svg", view.draw(built, real_size))]
-  for (name, _) in drawings {
+  var names = drawings.map(((name, _)) => "{name}")
+  if stack is some(sized) {
+    names.push(templates_name)
+    names.append(sized.numbers().map(plate => plates.file_name(plate)))
+  }
+
+  for name in names {
     if io.is_same_file(input, "{folder}/{name}") {
       fail Refusal { message: "saving {name} would overwrite the wedge" }
     }
@@ -41,6 +52,15 @@ fn build(options: Options) {
   io.make_folders(folder)
   for (name, picture) in drawings {
     io.save("{folder}/{name}", sheet.compose(picture, summary, tally))
+  }
+
+  if stack is some(sized) {
+    io.save("{folder}/{templates_name}", templates.draw(tally, sized.scale))
+
+    // A tall vault has too many plates to hold at once, so each is drawn as it's saved.
+    for plate in sized.numbers() {
+      io.save("{folder}/{plates.file_name(plate)}", plate_drawing.draw(sized, plate))
+    }
   }
 
   io.write_stdout(report.write(built, tally, stack))

@@ -169,6 +169,29 @@ test "a size changes the view, and not the plan" with scenarios {
   })
 }
 
+test "a size saves the plates and the templates" with scenarios {
+  with_wedge("{pendant}size edge 20 tier 12.5", () => {
+    expect run_command("in out").exit_code == 0
+    for plate in -1..=1 {
+      svg = read_file("out/plate{plate}.svg") else panic("it was saved")
+      expect svg.contains(">plate {plate}<") and svg.contains(`width="100mm" height="100mm"`)
+    }
+
+    expect read_file("out/plate2.svg") is none and read_file("out/plate-2.svg") is none
+    expect read_file("out/templates.svg")?.contains(">HB90 x 4<") == true
+  })
+}
+
+test "it never saves a plate or the templates over the wedge" with scenarios {
+  (name, text) = (each("plate-1.svg", "templates.svg"), "{pendant}size edge 20 tier 12.5")
+  with_wedge(text, () => {
+    write_file(name, text)
+    stderr = "honeycomb: saving {name} would overwrite the wedge\n"
+    expect run_command("{name} .") == CommandResult { exit_code: 1, stderr }
+    expect read_file(name) == text and read_file("plan.svg") is none
+  })
+}
+
 test "a bad size is refused with its line, and nothing is saved" with scenarios {
   with_wedge("# A star.\nsize {each("span 4.8", "edge 30.25")} tier 40\n{star}", () => {
     outcome = run_command("in out")
@@ -190,8 +213,12 @@ test "every example but the contradiction makes a vault" with scenarios {
 // changed byte does.
 test "a damaged wedge is built or refused, and never crashes" (place: u16, other: u16)
     with scenarios {
-  var words =
-    "{star}mirror E\ncenter O O\nrise F C\nlevel C A".replace("\n", " \n ").split(' ').list()
+  var words = "{star}mirror E\ncenter O O\nrise F C\nlevel C A\nsize span 5 tier 4.5".replace(
+    "\n",
+    " \n ",
+  )
+    .split(' ')
+    .list()
   words[Int(place) % words.size] = words[Int(other) % words.size]
   with_wedge(words.join(" "), () => {
     outcome = run_command("in out")

@@ -132,3 +132,5 @@ pub fn Stack.loose_pieces(self, plate: Int) -> List<List<Int>> {
 
   pieces.values()
 }
+
+pub fn file_name(plate: Int) -> Text { "plate{plate}.svg" }
