@@ -1,5 +1,6 @@
 // The command itself. Only this module reads, saves or prints anything.
 import cli
+import file_details
 import io
 import ./plan
 import ./plan_drawing
@@ -15,9 +16,8 @@ import ./wedge { Refusal }
 
 // Builds a muqarnas vault from one wedge of its plan, draws it, and prints its parts and heights.
 data Options {
-  wedge: cli.File,  // the wedge's points, cells, markings and size
-  // where to save plan.svg and view.svg, and with a size, the plates and templates.svg
-  folder: cli.File,
+  wedge: cli.File,   // the wedge's points, cells, markings and size
+  folder: cli.File,  // where to save the plan and the view, and any plates and templates
 }
 
 Options is cli.Cli { wedge as "WEDGE", folder as "FOLDER" }
@@ -27,8 +27,11 @@ const templates_name = "templates.svg"
 fn build(options: Options) {
   // Nothing is saved unless the wedge has made a vault, and nothing is touched if it's refused.
   claim before io.save(_, _, _) { vault.raise returned _ }
-  claim if fails Refusal(_) { io.save never called and io.make_folders never called }
-  claim never uses files except [files.read, io.make_folders, io.save]
+  claim if fails Refusal(_) {
+    io.save never called and io.make_folders never called and io.remove never called
+  }
+
+  claim never uses files except [files.read, io.make_folders, io.save, io.remove]
 
   (input, folder) = (options.wedge.path(), options.folder.path())
   built = vault.raise(plan.repeat(wedge.parse(io.read_text(input))))
@@ -49,7 +52,11 @@ fn build(options: Options) {
     }
   }
 
+  stale = if stack is none { List<Text>() } else { stale_plates(folder, names, input) }
+
+  // Old plates go first, so that a failure never leaves one beside a full set of new ones.
   io.make_folders(folder)
+  for name in stale { io.remove("{folder}/{name}") }
   for (name, picture) in drawings {
     io.save("{folder}/{name}", sheet.compose(picture, summary, tally))
   }
@@ -64,6 +71,35 @@ fn build(options: Options) {
   }
 
   io.write_stdout(report.write(built, tally, stack))
+}
+
+// The files in the folder that are named as plates, and that this run won't make.
+fn stale_plates(folder: Path, made: [Text], input: Path) -> List<Text> {
+  entries = io.list(folder) catch io.Error { reason: :missing, .. } { return [] }
+  kept = Set.of(made)
+  var stale = List<Text>()
+  for entry in entries {
+    if entry.stat.kind is :folder or kept.has(entry.name) { continue }
+    if not plates.is_file_name(entry.name) { continue }
+    if is_wedge(entry, input) {
+      fail Refusal { message: "removing the old {entry.name} would remove the wedge" }
+    }
+
+    stale.push(entry.name)
+  }
+
+  stale
+}
+
+// Whether the entry is the wedge's file, or the link that the wedge was named by. Removing a link
+// leaves its target alone, so the entry isn't followed.
+fn is_wedge(entry: io.Entry, input: Path) -> Bool {
+  for follow in [true, false] {
+    file = file_details.metadata(input, follow) else continue
+    if file.device == entry.stat.device and file.inode == entry.stat.inode { return true }
+  }
+
+  false
 }
 
 fn main() -> u8 {

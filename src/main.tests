@@ -192,6 +192,45 @@ test "it never saves a plate or the templates over the wedge" with scenarios {
   })
 }
 
+const old_plates: List<Text> = ["plate3.svg", "plate-1.svg", "plate99999999999999999999.svg"]
+
+const other_files: List<Text> = [
+  "plate.svg", "plate-.svg", "plate03.svg", "plate-0.svg", "plate+3.svg", "plate--3.svg",
+  "plate3.5.svg", "plate3 copy.svg", "plate3.svg.bak", "plate3.png", "Plate3.svg", "template3.svg",
+  "plate7.svg/plate3.svg", "kept/plate3.svg",
+]
+
+test "a run with a size removes old plates, and nothing else" with scenarios {
+  (ending, exit_code, is_removed) = each(
+    ("size edge 30 tier 40", 0, true),
+    ("", 0, false),
+    ("size span 4 tier 40", 1, false),
+    ("size edge 30 tier 40\nrise C F", 1, false),
+  )
+  with_wedge("{star}rise F C\nlevel C A\n{ending}", () => {
+    for name in old_plates + other_files + ["plate2.svg"] { write_file("out/{name}", "old") }
+    expect run_command("in out").exit_code == Int(exit_code)
+    for name in old_plates { expect (read_file("out/{name}") is none) == is_removed }
+    for name in other_files { expect read_file("out/{name}") == "old" }
+    expect (read_file("out/plate2.svg") else "").starts_with(
+      if is_removed { "<svg" } else { "old" }
+    )
+  })
+}
+
+test "a wedge that's named as an old plate is refused, but only if it has a size" with scenarios {
+  with_wedge(star, () => {
+    write_file("out/plate8.svg", "old")
+    write_file("out/plate9.svg", "{star}size edge 30 tier 40")
+    stderr = "honeycomb: removing the old plate9.svg would remove the wedge\n"
+    expect run_command("out/plate9.svg out") == CommandResult { exit_code: 1, stderr }
+    expect read_file("out/plate8.svg") == "old" and read_file("out/plan.svg") is none
+
+    write_file("out/plate9.svg", star)
+    expect run_command("out/plate9.svg out").exit_code == 0 and read_file("out/plate9.svg") == star
+  })
+}
+
 test "a bad size is refused with its line, and nothing is saved" with scenarios {
   with_wedge("# A star.\nsize {each("span 4.8", "edge 30.25")} tier 40\n{star}", () => {
     outcome = run_command("in out")

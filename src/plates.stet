@@ -134,3 +134,10 @@ pub fn Stack.loose_pieces(self, plate: Int) -> List<List<Int>> {
 }
 
 pub fn file_name(plate: Int) -> Text { "plate{plate}.svg" }
+
+// Whether `file_name` could have made this, for a number of any size.
+pub fn is_file_name(name: Str) -> Bool {
+  number = name.strip_prefix("plate")?.strip_suffix(".svg") else return false
+  digits = number.trim_prefix("-")
+  number == "0" or (digits.get(0) is some('1'..='9') and digits.bytes.all(byte => byte.is_digit()))
+}

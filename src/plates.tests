@@ -36,3 +36,5 @@ test "rugged sketches often have loose pieces and openings" {
   expect models.count(model => model.plates.any(plate => model.loose(plate).size > 0)) >= 10
   expect models.count(model => model.rims.any(rim => rim.faces_opening)) >= 10
 }
+
+test "every plate's file is named as a plate" (plate: Int) { expect is_file_name(file_name(plate)) }

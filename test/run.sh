@@ -30,6 +30,24 @@ expect_text out '8 cells in 1 tier'
 expect_text drawings/plan.svg '</svg>'
 expect_text drawings/view.svg '</svg>'
 
+# An old plate that's a link is removed, and what it leads to isn't.
+{ cat star; echo 'size edge 30 tier 40'; } > sized
+ln -s ../sized drawings/plate8.svg
+ln -s plate9.svg drawings/plate9.svg
+expect_exit 0 "$PROGRAM" sized drawings
+test "$(cd drawings && echo *)" = 'plan.svg plate0.svg plate1.svg templates.svg view.svg'
+expect_text sized 'size edge 30'
+
+# The wedge is known for an old plate by any other name, too.
+cp sized drawings/plate7.svg
+ln -s drawings/plate7.svg shortcut
+expect_exit 1 "$PROGRAM" shortcut drawings
+cmp sized drawings/plate7.svg
+mv drawings/plate7.svg drawings/wedge
+ln -s wedge drawings/plate7.svg
+expect_exit 1 "$PROGRAM" drawings/plate7.svg drawings
+cmp sized drawings/plate7.svg
+
 printf 'rise A O\nlevel B O\n' >> star
 expect_exit 1 "$PROGRAM" star drawings
 expect_text err 'line 6: A rises to O'
