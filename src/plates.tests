@@ -4,11 +4,18 @@ import ./sketches { Recipe }
 
 const tiny = Scale { edge: 25, tier: 10 }
 
-test "a hanging center is loose, though its corners touch the wood around it" {
+test "a hanging center is one loose piece" {
   stack = Stack(vault_of(pendant), tiny)
   expect stack.numbers() == [1, 0, -1]
   expect stack.numbers().map(plate => stack.loose_pieces(plate).map(piece => piece.size))
     == [[], [4], []]
+}
+
+test "a piece that only touches the border at its corners is loose" {
+  square =
+    "symmetry 4\nmirror E\npoint A = O E\npoint B = O N\npoint C = A N\nsquare O A C B\nrise O A C"
+  stack = Stack(vault_of(square), tiny)
+  expect stack.numbers().map(plate => stack.loose_pieces(plate).size) == [0, 1, 0]
 }
 
 test "a gap is an opening even if the cells around it only touch at their corners" {
