@@ -43,8 +43,9 @@ pub fn Printout.shapes(self, id: Str, tag: Str) -> List<List<Millimeters>> {
   @elements(id, tag).map(element => @spots(attribute(element, "points")))
 }
 
-pub fn Printout.dots(self, id: Str) -> List<Millimeters> {
-  @elements(id, "circle").flat_map(dot => @spots("{attribute(dot, "cx")},{attribute(dot, "cy")}"))
+pub fn Printout.rings(self, id: Str) -> List<Millimeters> {
+  @elements(id, "circle")
+    .flat_map(ring => @spots("{attribute(ring, "cx")},{attribute(ring, "cy")}"))
 }
 
 pub fn Printout.closed_paths(self, id: Str) -> List<List<Millimeters>> {

@@ -21,9 +21,9 @@ type Style = footprint | curve | bar
 data Figure { style: Style, spots: List<Spot>, caption: Text }
 
 pub fn draw(tally: Tally, scale: Scale) -> Text {
-  var page = Page { dot_radius: min(1.2, scale.edge_mm() / 10) }
+  var page = Page { ring_radius: min(1.5, scale.edge_mm() / 5) }
   page.write("Templates, in mm: {scale.describe()}")
-  page.write("Seen from below. A dot marks the part's own corner.")
+  page.write("Seen from below. A ring marks the part's own corner.")
   for kind in tally.kinds() {
     caption = "{kind.code()} x {tally.total(kind)}"
     page.place(Figure { style: :footprint, spots: footprint(kind, scale), caption })
@@ -46,11 +46,11 @@ fn footprint(kind: Kind, scale: Scale) -> List<Spot> {
 
 // It's filled in rows. `next` is the top left corner of the next figure, if that fits in the row.
 type Page {
-  dot_radius: F64,
+  ring_radius: F64,
   next: Spot = vec2(gap, gap),
   size: Spot = vec2(0.0, 0.0),
   footprints: List<Html> = [],
-  dots: List<Html> = [],
+  rings: List<Html> = [],
   curves: List<Html> = [],
   bars: List<Html> = [],
   labels: List<Html> = [],
@@ -86,8 +86,8 @@ fn Page.place(edit self, figure: Figure) {
   match figure.style {
     :footprint => {
       @footprints.push("<polygon points='{points(spots)}'/>\n")
-      (x, y, radius) = (number(spots[0].x), number(spots[0].y), number(@dot_radius))
-      @dots.push("<circle cx='{x}' cy='{y}' r='{radius}'/>\n")
+      (x, y, radius) = (number(spots[0].x), number(spots[0].y), number(@ring_radius))
+      @rings.push("<circle cx='{x}' cy='{y}' r='{radius}'/>\n")
     }
     :curve => @curves.push("<polyline points='{points(spots)}'/>\n")
     :bar => @bars.push("<polyline points='{points(spots)}'/>\n")
@@ -97,7 +97,7 @@ fn Page.place(edit self, figure: Figure) {
 fn Page.finish(self) -> Text {
   body: Html = """
     <g id="footprints" fill="none" stroke="#000" stroke-width="0.2">{@footprints}</g>
-    <g id="corners">{@dots}</g>
+    <g id="corners" fill="none" stroke="#000" stroke-width="0.2">{@rings}</g>
     <g id="curve" fill="none" stroke="#000" stroke-width="0.2">{@curves}</g>
     <g id="bar" fill="none" stroke="#000" stroke-width="2">{@bars}</g>
     <g id="labels">{@labels}</g>

@@ -21,15 +21,15 @@ fn Printout.caption_of(self, shape: [Millimeters]) -> Text {
   caption.text
 }
 
-test "each kind of part has its footprint, code and count, and a dot on its own corner" (
+test "each kind of part has its footprint, code and count, and a ring on its own corner" (
   recipe: Recipe,
   edge: Tenths,
 ) {
   sketch = sketches.varied(recipe) else return
   printout = printed(sketch.text(), Scale { edge, tier: 400 })
-  (shapes, dots) = (printout.shapes("footprints", "polygon"), printout.dots("corners"))
+  (shapes, rings) = (printout.shapes("footprints", "polygon"), printout.rings("corners"))
   by_code = Model(sketch).pieces.group_by(piece => piece.code)
-  expect shapes.size == by_code.size and dots == shapes.map(shape => shape[0])
+  expect shapes.size == by_code.size and rings == shapes.map(shape => shape[0])
   for code, same in by_code {
     shape = shapes.first_where(shape => printout.caption_of(shape) == "{code} x {same.size}")
       else panic("{code} has no template")
