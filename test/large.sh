@@ -1,5 +1,6 @@
 #!/bin/sh
-# Runs a plan of 20,000 cells through the built program, $PROGRAM, and then contradicts it.
+# Runs a plan of 20,000 cells through the built program, $PROGRAM, without a size and with
+# one, and then contradicts it.
 set -eu
 
 # A wedge of 50 by 50 rhombuses. Point P3_4 is three edges east and four northeast of the center.
@@ -20,6 +21,13 @@ awk -v size=50 '
 grep -q '^20,000 cells' out
 test "$(tail -n 1 drawings/plan.svg)" = '</svg>'
 test "$(tail -n 1 drawings/view.svg)" = '</svg>'
+
+{ cat large; echo 'size span 10000 tier 40'; } > sized
+"$PROGRAM" sized drawings > out
+grep -q '^Plates, in mm: edge 58.5, tier 40.0, board 10006.6 by 10006.6$' out
+plates=$(sed '1,/^plate  *level/d' out | awk '{ print $1 }')
+test -n "$plates"
+for plate in $plates; do test "$(tail -n 1 "drawings/plate$plate.svg")" = '</svg>'; done
 
 # The two borders of the wedge are copies of each other, and the other one rises.
 echo 'level P0_30 P0_31' >> large
