@@ -188,7 +188,7 @@ pub spec fn Exact.is_nearer_than(self, other: Exact) -> Bool {
   is_positive(whole, roots)
 }
 
-spec fn is_positive(whole: Int, roots: Int) -> Bool {
+pub spec fn is_positive(whole: Int, roots: Int) -> Bool {
   if whole > 0 {
     roots >= 0 or whole * whole > 2 * roots * roots
   } else {
@@ -202,8 +202,22 @@ pub fn Point.is_nearer_than(self, other: Point) -> Bool {
   @squared_radius().is_below(other.squared_radius())
 }
 
+// A Surd for claims to work with, whose numbers can't overflow.
+pub spec data Reach { whole: Int, roots: Int }
+
+pub spec fn Surd.exact(self) -> Reach { Reach { whole: @whole, roots: @roots } }
+
+pub spec fn Exact.reach(self, direction: Direction) -> Reach {
+  opaque
+
+  ahead = Int(direction)
+  Reach { whole: 2 * @moves(ahead), roots: @moves(ahead + 1) + @moves(ahead - 1) }
+}
+
 // How far the point lies in this direction, in quarter edges.
 pub fn Point.reach(self, direction: Direction) -> Surd {
+  claim result.exact() == @exact().reach(direction)
+
   point = @turned(-Int(direction))
   Surd { whole: 2 * point.east, roots: point.northeast - point.northwest }
 }

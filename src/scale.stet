@@ -1,7 +1,9 @@
 // Turns the wedge's size line into real lengths.
+part proofs/spanning
+
 import decimal
-import ./lattice { Direction, Surd }
-import ./plan { Plan }
+import ./lattice { Direction, Reach, Surd, is_positive }
+import ./plan { Plan, Vertex }
 import ./wedge { Refusal, Tenths }
 
 // An edge's length and a tier's height.
@@ -15,12 +17,45 @@ pub fn Scale.describe(self) -> Text {
   "edge {decimal.text(@edge, 1)}, tier {decimal.text(@tier, 1)}"
 }
 
+// Whether, with this edge, any vertex is more than the span to the east or the north of another.
+spec fn exceeds(plan: Plan, edge: Int, span: Int) -> Bool {
+  exceeds_along(plan.vertices, :east, edge, span)
+    or exceeds_along(plan.vertices, :north, edge, span)
+}
+
+spec fn exceeds_along(vertices: [Vertex], axis: Direction, edge: Int, span: Int) -> Bool {
+  any a in vertices {
+    any b in vertices {
+      is_too_far(a.at.exact().reach(axis), b.at.exact().reach(axis), edge, span)
+    }
+  }
+}
+
+// A reach is in quarter edges.
+spec fn is_too_far(from: Reach, to: Reach, edge: Int, span: Int) -> Bool {
+  is_positive((to.whole - from.whole) * edge - 4 * span, (to.roots - from.roots) * edge)
+}
+
 // Returns none if the wedge gives no size.
 pub fn of(plan: Plan) -> Scale? {
+  claim match plan.wedge.sizing {
+    none => succeeds and result is none
+    some(given) if given.measure is :edge => succeeds
+      and result == Scale { edge: given.length, tier: given.tier }
+    some(given) => if succeeds {
+      result is some(scale)
+        and scale.tier == given.tier
+        and not exceeds(plan, scale.edge, given.length)
+        and (scale.edge == given.length or exceeds(plan, scale.edge + 1, given.length))
+    } else {
+      exceeds(plan, 10, given.length)
+    }
+  }
+
   sizing = try plan.wedge.sizing
   if sizing.measure is :edge { return Scale { edge: sizing.length, tier: sizing.tier } }
 
-  edge = longest_edge(extent(plan, :east), extent(plan, :north), sizing.length) else {
+  edge = longest_edge(plan, sizing.length) else {
     span = decimal.text(sizing.length, 1)
     fail Refusal { message: "line {sizing.line}: a span of {span} makes the edge less than 1 mm" }
   }
@@ -28,35 +63,58 @@ pub fn of(plan: Plan) -> Scale? {
   Scale { edge, tier: sizing.tier }
 }
 
-// How far the plan stretches along this direction, in quarter edges.
-fn extent(plan: Plan, axis: Direction) -> Surd {
-  var low = plan.vertices[0].at.reach(axis), high = low
-  for vertex in plan.vertices {
-    reach = vertex.at.reach(axis)
-    if reach.is_below(low) { low = reach }
-    if high.is_below(reach) { high = reach }
-  }
-
-  Surd { whole: high.whole - low.whole, roots: high.roots - low.roots }
-}
-
 // This is exact, since dividing in floats can lose a tenth where the plan just fills the span. No
 // plan is less than an edge across, so the edge is never longer than the span.
-fn longest_edge(width: Surd, depth: Surd, span: Tenths) -> Tenths? {
-  var longest = 0, too_long = span + 1
+fn longest_edge(plan: Plan, span: Tenths) -> Tenths? {
+  claim if result is some(edge) {
+    not exceeds(plan, edge, span) and (edge == span or exceeds(plan, edge + 1, span))
+  } else {
+    exceeds(plan, 10, span)
+  }
+
+  (width, depth) = (Extent(plan.vertices, :east), Extent(plan.vertices, :north))
+  proof only_the_ends_matter(width, plan.vertices, :east, span)
+  proof only_the_ends_matter(depth, plan.vertices, :north, span)
+  var longest = 9, too_long = span + 1
   while too_long - longest > 1 {
+    invariant 9 <= longest < too_long <= span + 1
+    invariant longest == 9 or not exceeds(plan, longest, span)
+    invariant too_long == span + 1 or exceeds(plan, too_long, span)
+
     edge = (longest + too_long) / 2
-    if fits(width, edge, span) and fits(depth, edge, span) {
-      longest = edge
-    } else {
-      too_long = edge
-    }
+    if width.fits(edge, span) and depth.fits(edge, span) { longest = edge } else { too_long = edge }
   }
 
   Tenths.of(longest)
 }
 
-fn fits(extent: Surd, edge: Int, span: Tenths) -> Bool {
-  length = Surd { whole: extent.whole * edge, roots: extent.roots * edge }
+// The least and the most that a plan reaches in one direction.
+data Extent { low: Surd, high: Surd }
+
+fn Extent.new(vertices: [Vertex], axis: Direction) -> Extent {
+  claim result.is_around(vertices, axis)
+
+  var low = vertices[0].at.reach(axis), high = low
+  for done, vertex in vertices {
+    invariant Extent { low, high }.is_around(vertices[..max(done, 1)], axis)
+
+    reach = vertex.at.reach(axis)
+    proof order_carries_over(reach.exact(), low.exact())
+    proof order_carries_over(high.exact(), reach.exact())
+    if reach.is_below(low) { low = reach }
+    if high.is_below(reach) { high = reach }
+  }
+
+  Extent { low, high }
+}
+
+fn Extent.fits(self, edge: Int, span: Tenths) -> Bool {
+  claim result == not is_too_far(@low.exact(), @high.exact(), edge, span)
+
+  length = Surd {
+    whole: (@high.whole - @low.whole) * edge,
+    roots: (@high.roots - @low.roots) * edge,
+  }
+
   not Surd { whole: 4 * span, roots: 0 }.is_below(length)
 }
