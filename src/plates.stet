@@ -2,7 +2,7 @@
 // cut out.
 import graph
 import vectors { Vec2, vec2 }
-import ./niches { Part }
+import ./niches { Kind, Part }
 import ./outlines { Outline, Side }
 import ./scale { Scale }
 import ./sheet { Bounds }
@@ -30,8 +30,28 @@ pub type Stack {
   pub readonly footprints: List<Footprint>,
   joints: List<Joint>,
 }
+  claim every footprint in @footprints { @lowest <= footprint.part.tier <= @highest }
+
+spec fn count(footprints: [Footprint], tier: Int, kind: Kind) -> Int {
+  footprints.count(footprint => footprint.part.tier == tier and footprint.part.kind == kind)
+}
 
 pub fn Stack.new(vault: Vault, scale: Scale) -> Stack {
+  // There's a footprint for each part that the table of parts counts.
+  claim every tier: Int, kind: Kind {
+    count(result.footprints, tier, kind) == vault.plan.cells.sum(
+      other => vault.parts(other).count(part => part.tier == tier and part.kind == kind)
+    )
+  }
+
+  // The plates run from the lowest vertex to the highest.
+  claim every vertex in 0..vault.plan.vertices.size {
+    result.lowest <= vault.height(vertex) <= result.highest
+  }
+
+  claim any vertex in 0..vault.plan.vertices.size { vault.height(vertex) == result.lowest }
+  claim any vertex in 0..vault.plan.vertices.size { vault.height(vertex) == result.highest }
+
   vertices = vault.plan.vertices
   heights = List.filled_by(vertices.size, vertex => Int(vault.elevation(vertex).height))
   from_center = vertices.map(vertex => vertex.at.position().scale(scale.edge_mm()))
@@ -50,12 +70,27 @@ pub fn Stack.new(vault: Vault, scale: Scale) -> Stack {
 }
 
 fn footprints_of(vault: Vault) -> List<Footprint> {
+  claim every tier: Int, kind: Kind {
+    count(result, tier, kind) == vault.plan.cells.sum(
+      other => vault.parts(other).count(part => part.tier == tier and part.kind == kind)
+    )
+  }
+
+  claim every footprint in result {
+    any vertex in 0..vault.plan.vertices.size { vault.height(vertex) == footprint.part.tier }
+  }
+
   var footprints = List<Footprint>()
-  for cell in vault.plan.cells {
-    for part in vault.parts(cell) {
-      corners = part.corners().map(corner => cell.corners[corner])
-      footprints.push(Footprint { part, corners })
+  for done, cell in vault.plan.cells {
+    invariant every tier: Int, kind: Kind {
+      count(footprints, tier, kind) == vault.plan.cells[..done].sum(
+        other => vault.parts(other).count(part => part.tier == tier and part.kind == kind)
+      )
     }
+
+    footprints.append(vault.parts(cell).map(part => {
+      Footprint { part, corners: part.corners().map(corner => cell.corners[corner]) }
+    }))
   }
 
   footprints
@@ -79,6 +114,9 @@ fn joints_between(footprints: [Footprint], positions: [Vec2<F64>]) -> List<Joint
 
 // The plates' numbers, from the top down.
 pub fn Stack.numbers(self) -> List<Int> {
+  claim result.all_distinct(plate => plate)
+  claim every plate: Int { result.has(plate) == (@lowest <= plate <= @highest) }
+
   List.filled_by(@highest - @lowest + 1, below => @highest - below)
 }
 
@@ -87,6 +125,11 @@ pub fn Stack.level(self, plate: Int) -> Int { (plate - @lowest) * @scale.tier }
 
 // The indexes of the footprints whose parts are glued beneath a plate.
 pub fn Stack.marked(self, plate: Int) -> List<Int> {
+  claim result.all_distinct(index => index)
+  claim every index: Int {
+    result.has(index) == (0 <= index < @footprints.size and @footprints[index].part.tier == plate)
+  }
+
   List
     .filled_by(@footprints.size, index => index)
     .filter(index => @footprints[index].part.tier == plate)
@@ -98,6 +141,17 @@ fn Stack.is_wood(self, region: Region, plate: Int) -> Bool {
     :opening => false
     :outside => true
   }
+}
+
+// A part is marked on just one of the plates. It has wood from there up, and a hole below.
+pub proof fn each_part_has_one_plate(stack: Stack, index: Size, plate: Int) {
+  require index < stack.footprints.size
+
+  spec tier = stack.footprints[index].part.tier
+
+  claim if stack.numbers() returns numbers { numbers.has(tier) }
+  claim stack.marked(plate).has(index) == (plate == tier)
+  claim stack.is_wood(:footprint(index), plate) == (plate >= tier)
 }
 
 // Where wood meets hole, with the wood on the left. The board's outline isn't among them.

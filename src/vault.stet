@@ -68,7 +68,7 @@ pub data Elevation { height: Height, lowest: Height, highest: Height }
 
 pub fn Elevation.is_free(self) -> Bool { @lowest < @highest }
 
-spec fn Vault.height(self, vertex: Int) -> Height {
+pub spec fn Vault.height(self, vertex: Int) -> Height {
   found = @plan.vertices.get(vertex) else return 0
   @solution.chosen.get(found.orbit) else 0
 }
@@ -169,6 +169,12 @@ pub fn Vault.parts(self, cell: Cell) -> List<Part> {
   claim if @plan.cells.has(cell) { niches.covers_once(result) }
   claim if @plan.cells.has(cell) {
     any frame: Frame { @has_frame(cell, frame) and niches.are_right(result, frame) }
+  }
+
+  claim if @plan.cells.has(cell) {
+    every part in result {
+      any vertex in 0..@plan.vertices.size { @height(vertex) == part.tier }
+    }
   }
 
   @frame(cell).parts()
