@@ -31,6 +31,13 @@ fn build(options: Options) {
     io.save never called and io.make_folders never called and io.remove never called
   }
 
+  // Only a run with a size removes anything, and only what it found to be stale.
+  claim before io.remove(path, _) {
+    (scale.of returned some(_)) and any stale_plates(_, _, _) returned found {
+      any name in found { identical(path, path_in(options.folder.path(), name)) }
+    }
+  }
+
   claim never uses files except [files.read, io.make_folders, io.save, io.remove]
 
   (input, folder) = (options.wedge.path(), options.folder.path())
@@ -56,7 +63,7 @@ fn build(options: Options) {
 
   // Old plates go first, so that a failure never leaves one beside a full set of new ones.
   io.make_folders(folder)
-  for name in stale { io.remove("{folder}/{name}") }
+  for name in stale { io.remove(path_in(folder, name)) }
   for (name, picture) in drawings {
     io.save("{folder}/{name}", sheet.compose(picture, summary, tally))
   }
@@ -73,8 +80,14 @@ fn build(options: Options) {
   io.write_stdout(report.write(built, tally, stack))
 }
 
+fn path_in(folder: Path, name: Str) -> Path { "{folder}/{name}" }
+
 // The files in the folder that are named as plates, and that this run won't make.
 fn stale_plates(folder: Path, made: [Text], input: Path) -> List<Text> {
+  claim if succeeds {
+    every name in result { plates.is_file_name(name) and not made.has(name) }
+  }
+
   entries = io.list(folder) catch io.Error { reason: :missing, .. } { return [] }
   kept = Set.of(made)
   var stale = List<Text>()
