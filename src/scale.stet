@@ -78,6 +78,8 @@ fn longest_edge(plan: Plan, span: Tenths) -> Tenths? {
   var longest = 9, too_long = span + 1
   while too_long - longest > 1 {
     invariant 9 <= longest < too_long <= span + 1
+
+    // Each end of the search has been tried, unless it's still where it began.
     invariant longest == 9 or not exceeds(plan, longest, span)
     invariant too_long == span + 1 or exceeds(plan, too_long, span)
 

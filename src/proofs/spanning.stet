@@ -50,7 +50,6 @@ proof fn wider_is_too_far(low: Reach, a: Reach, b: Reach, high: Reach, edge: Int
     b.whole - high.whole,
     b.roots - high.roots,
   )
-  scaling_keeps_the_sign(whole, roots, edge)
   a_sum_needs_a_positive(
     whole * edge,
     roots * edge,
@@ -85,11 +84,6 @@ proof fn order_carries_over(a: Reach, b: Reach) {
   }
 }
 
-proof fn scaling_keeps_the_sign(whole: Int, roots: Int, factor: Int) {
-  require factor > 0
-  claim is_positive(whole * factor, roots * factor) == is_positive(whole, roots)
-}
-
 // Of a + b√2 and c + d√2. With the negated sum, that's three numbers that add up to 0, and two of
 // them have whole parts on the same side of 0.
 proof fn a_sum_needs_a_positive(a: Int, b: Int, c: Int, d: Int) {
@@ -115,8 +109,6 @@ proof fn alike_terms_add(a: Int, b: Int, c: Int, d: Int) {
 
   if a <= 0 and c <= 0 and not is_positive(a, b) and not is_positive(c, d) {
     products_keep_order(-a, max(b, 0), -c, max(d, 0))
-    mul_monotonic(max(b + d, 0), max(b, 0) + max(d, 0), max(b + d, 0))
-    mul_monotonic(max(b + d, 0), max(b, 0) + max(d, 0), max(b, 0) + max(d, 0))
   }
 }
 
@@ -126,21 +118,10 @@ proof fn products_keep_order(a: Int, b: Int, c: Int, d: Int) {
   claim if a * a >= 2 * b * b and c * c >= 2 * d * d { a * c >= 2 * b * d }
 
   mul_nonnegative(a, c)
-  mul_nonnegative(b, d)
-  if a * a <= 2 * b * b and c * c <= 2 * d * d {
-    mul_monotonic(a * a, 2 * b * b, c * c)
-    mul_monotonic(c * c, 2 * d * d, 2 * b * b)
-    squares_keep_order(a * c, 2 * b * d)
-  }
+  if a * a <= 2 * b * b and c * c <= 2 * d * d { mul_monotonic(c * c, 2 * d * d, 2 * b * b) }
 
   if a * a >= 2 * b * b and c * c >= 2 * d * d {
     mul_monotonic(2 * b * b, a * a, c * c)
     mul_monotonic(2 * d * d, c * c, 2 * b * b)
-    squares_keep_order(2 * b * d, a * c)
   }
-}
-
-proof fn squares_keep_order(a: Int, b: Int) {
-  require a >= 0, b >= 0, a * a <= b * b
-  claim a <= b
 }
