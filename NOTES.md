@@ -32,6 +32,7 @@
 - A point needn't be a corner. One that isn't has no height, and isn't drawn.
 - A vault that doesn't go all the way around is turned in the view, so that its inside faces the eye. It goes all the way around if there's a cell in every direction from the center, besides those that touch the center. Then the view has north at the top, as the plan always does.
 - A size's numbers are plain digits, so `+30`, `30.`, `30.00` and `3e1` are refused.
+- If an old plate is a link, the link is removed and what it leads to isn't.
 - No cut crosses another, or passes through a point twice. Two holes that touch at a corner get a path each.
 - A mark's lettering shrinks to fit on its wood, however small that makes it.
 - Earlier drawings in the folder are replaced, one at a time, after any old plates have been removed. If the wedge's own file is one of either, it's refused.
