@@ -1,8 +1,7 @@
 # Notes
 
 ## Open questions about the spec
-- **Should a run without a size warn of old plates?** Without a size everything is as before, so for now it leaves earlier plates and templates.svg beside the new plan and view, and says nothing. They may be of another vault.
-- **Is `plate02.svg` named as a plate?** For now only a name that the command could have made is, since a removal can't be undone. So `plate02.svg`, `plate-0.svg` and `Plate2.svg` are left alone, and so is a folder of any name.
+- **What if two heights are each in range, but can't both hold?** The ticket lets me pick each from its own range, but in the dome `height O 1` with `height A 7` would break `rise A O`. Rules 1, 2, 3 and 13 leave no vault to build from such a pair, so for now it's refused as a contradiction, with both lines and the edges between them.
 
 ## Rules that must always hold
 1. Every vertex has one whole-number height. An edge that I marked as rising climbs exactly one tier, and one that I marked as level stays level.
@@ -17,8 +16,12 @@
 10. A plan never exceeds my span.
 11. A size never changes a height or a part.
 12. A run with a size leaves no plate that it didn't make, and removes nothing else. My wedge's own file is never replaced or removed.
+13. In any vault that's built, each point that I gave a height has exactly that height.
 
 ## Other rules
+- A `height` line is a marking, so rules 4 and 5 cover it, and it's repeated with the wedge. It may name a point that's only a corner of a cell's copy.
+- A height has to be in the range that its point has with no `height` lines. Contradictory edges are reported first, since they leave no ranges, then the first height that's out of range or not on a corner, and only then two heights that can't both hold.
+- A height may be written `04` or `-0`, but not `+4` or `4.0`.
 - A marking may rise away from the center, and a free height may lie below the outermost corner even where the markings don't force that.
 - A gap with cells all around it is an opening, even if some of those cells only touch at a corner.
 - Only the `symmetry` and `mirror` lines count. A plan that's its own mirror image but has no `mirror` line can get different niches on its two sides.
@@ -32,6 +35,8 @@
 - A point needn't be a corner. One that isn't has no height, and isn't drawn.
 - A vault that doesn't go all the way around is turned in the view, so that its inside faces the eye. It goes all the way around if there's a cell in every direction from the center, besides those that touch the center. Then the view has north at the top, as the plan always does.
 - A size's numbers are plain digits, so `+30`, `30.`, `30.00` and `3e1` are refused.
+- A run without a size leaves old plates and templates alone, and says nothing.
+- Only a name that the command could have made counts as a plate's. So `plate02.svg`, `plate-0.svg` and `Plate2.svg` are left alone, and so is a folder of any name.
 - If an old plate is a link, the link is removed and what it leads to isn't.
 - No cut crosses another, or passes through a point twice. Two holes that touch at a corner get a path each.
 - A mark's lettering shrinks to fit on its wood, however small that makes it.
