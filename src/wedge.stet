@@ -20,6 +20,10 @@ pub type Slope = rising | level
 // `from` and `to` are indexes of points. A rising edge is higher at `to`.
 pub data Mark { line: Int, slope: Slope, from: Int, to: Int }
 
+// `point` is an index of a point. `tiers` is none if it's too large for an Int, and so for any
+// range. That's refused later, when there's a range to name.
+pub data GivenHeight { line: Int, point: Int, tiers: Int? }
+
 // A length from 1 to 10,000 mm, in tenths of a millimeter.
 pub type Tenths = Int where 10 <= it <= 100_000
 
@@ -34,6 +38,7 @@ pub type Wedge {
   pub readonly points: List<NamedPoint>,
   pub readonly cells: List<Cell>,
   pub readonly marks: List<Mark>,
+  pub readonly heights: List<GivenHeight>,
   pub readonly sizing: Sizing?,
 }
   claim every cell in @cells { is_well_shaped(cell, @points) }
@@ -68,6 +73,7 @@ type Draft {
   by_place: Map<Point, Int> = Map(),
   cells: List<Cell> = [],
   marks: List<Mark> = [],
+  heights: List<GivenHeight> = [],
 }
   claim every i, point in @points { @by_place.get(point.at) == i }
   claim every cell in @cells { is_well_shaped(cell, @points) }
@@ -89,6 +95,7 @@ pub fn parse(text: Str) -> Wedge {
     points: draft.points.map(point => NamedPoint { name: point.name, at: point.at.minus(center) }),
     cells: draft.cells,
     marks: draft.marks,
+    heights: draft.heights,
     sizing: draft.sizing,
   }
 }
@@ -105,9 +112,10 @@ fn Draft.read_statement(edit self, keyword: Str, words: [Str]) {
     "rhombus" => @read_cell(:rhombus, words)
     "rise" => @read_marks(:rising, words)
     "level" => @read_marks(:level, words)
+    "height" => @read_height(words)
     "size" => @read_size(words)
     else => fail @refusal(
-      "\"{keyword}\" isn't symmetry, mirror, center, point, square, rhombus, rise, level or size"
+      "\"{keyword}\" isn't symmetry, mirror, center, point, square, rhombus, rise, level, height or size"
     )
   }
 }
@@ -225,4 +233,15 @@ fn Draft.read_marks(edit self, slope: Slope, words: [Str]) {
     _ = @direction(from, to)
     @marks.push(Mark { line: @line, slope, from, to })
   }
+}
+
+fn Draft.read_height(edit self, words: [Str]) {
+  [name, number] = words else fail @refusal("write a height like \"height O 4\"")
+  point = @find(name)
+  digits = number.trim_prefix("-")
+  if digits.is_empty() or not digits.bytes.all(byte => byte.is_digit()) {
+    fail @refusal("\"{number}\" isn't a whole number of tiers, such as 4 or -1")
+  }
+
+  @heights.push(GivenHeight { line: @line, point, tiers: number.to_int() })
 }

@@ -40,7 +40,7 @@ test "a mistake is refused with its line" {
   (line, message) = each(
     (
       "arch A",
-      "\"arch\" isn't symmetry, mirror, center, point, square, rhombus, rise, level or size",
+      "\"arch\" isn't symmetry, mirror, center, point, square, rhombus, rise, level, height or size",
     ),
     ("symmetry 4", "the symmetry is already given"),
     ("mirror up", "a mirror takes one direction, such as E, ENE or NE"),
@@ -61,6 +61,26 @@ test "a mistake is refused with its line" {
     ("rise A A", "A and A aren't one edge apart"),
   )
   expect complaint("{start}{line}") == "line 6: {message}"
+}
+
+test "a height is read with its line and its point" {
+  expect parse("{start}height C 04\nheight O -12  # It hangs.\nheight C -0").heights == [
+    GivenHeight { line: 6, point: 3, tiers: 4 },
+    GivenHeight { line: 7, point: 0, tiers: -12 },
+    GivenHeight { line: 8, point: 3, tiers: 0 },
+  ]
+}
+
+test "a height takes one point from an earlier line, and one number" {
+  expect complaint("{start}height {each("", "O", "4", "O A 4", "O = 4", "O - 4", "O 4 tiers")}")
+    == `line 6: write a height like "height O 4"`
+  expect complaint("{start}height D 1\npoint D = O N") == "line 6: no earlier line gives a point D"
+}
+
+test "a height's number is plain digits, with an optional minus sign" {
+  bad = each("+4", "4.0", "1.5", "4.", "-", "--4", "4-", "1e1", "0x4", "1_0", "four", "−4", "٤")
+  expect complaint("{start}height O {bad}")
+    == "line 6: \"{bad}\" isn't a whole number of tiers, such as 4 or -1"
 }
 
 test "a size is read in tenths of a millimeter" {
