@@ -1,5 +1,5 @@
 // What each edge asks of the heights at its ends, and which edges contradict each other.
-import ./heights { Bound, Climb, Height }
+import ./heights { Bound, Height }
 import ./plan { Edge, Plan }
 
 // Whether the edge is as the maker asked, if each orbit of the plan has this height.
@@ -33,7 +33,7 @@ pub data Crossing { edge: Edge, is_forward: Bool }
 fn Crossing.reversed(self) -> Crossing { Crossing { ..self, is_forward: not @is_forward } }
 
 // The most that it may climb.
-fn Crossing.most(self) -> Climb {
+fn Crossing.most(self) -> Height {
   match @edge.slope {
     some(:rising) => if @is_forward { 1 } else { -1 }
     some(:level) => 0

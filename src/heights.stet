@@ -7,10 +7,9 @@ import graph
 const sky = 1 << 60
 
 pub type Height = Int where -sky <= it <= sky
-pub type Climb = Int where -1 <= it <= 1
 
 // Going from one node to the other climbs at most this much.
-pub data Bound { from: Size, to: Size, most: Climb }
+pub data Bound { from: Size, to: Size, most: Height }
 
 pub spec fn holds(bound: Bound, heights: [Height]) -> Bool {
   bound.from < heights.size

@@ -1,4 +1,5 @@
 type Node = Int where 0 <= it <= 3
+type Climb = Int where -1 <= it <= 1
 data SmallBound { from: Node, to: Node, most: Climb }
 
 fn widen(bounds: [SmallBound]) -> List<Bound> {
@@ -68,6 +69,15 @@ test "ranges and choices agree with trying every height" (
 }
 
 expect solve(row(), 0, [0, 5, 1, 5])?.chosen == [0, 1, 1, 2]
+
+test "a bound can span several tiers" (node: Node, height: Wish) {
+  bounds =
+    row() + [Bound { from: 0, to: node, most: height }, Bound { from: node, to: 0, most: -height }]
+  is_in_reach = height.abs() <= node
+  expect (find_contradiction(4, bounds) is none) == is_in_reach
+  expect solve(bounds, 0, [0; 4]).map(found => solutions(bounds).has(found.chosen))
+    == if is_in_reach { true } else { none }
+}
 
 test "a chain that settles only one node in each pass is solved, and closing it is noticed" {
   chain = List.filled_by(50, node => Bound { from: node, to: node + 1, most: -1 }).reversed()
