@@ -28,6 +28,13 @@ test "every part, edge and height is drawn, and shows whether it was given" {
   expect count(svg, "wedge", "<polygon") == 2 and count(svg, "names", "<text") == 6
 }
 
+test "a point that's given a height is drawn as fixed" {
+  svg = drawn("{star}height O 2")
+  expect count(svg, "fixed", ">2<") == 1 and count(svg, "fixed", ">0<") == 8
+  expect count(svg, "fixed", "<circle") == 9 and count(svg, "free", "<circle") == 16
+  expect count(svg, "marked", "<polyline") == 0
+}
+
 test "north is at the top, and an arrow points uphill" {
   // O is at (24, 184) on the page and C at (24, 24), so this arrow points up the page.
   svg = drawn(

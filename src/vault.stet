@@ -6,6 +6,7 @@ import ./edge_rules { suits_all }
 import ./heights { Height, Solution }
 import ./lattice { Point }
 import ./niches { Corner, Frame, Kind, Part }
+import ./pins
 import ./plan { Cell, Plan, Vertex }
 import ./symmetry { Motion }
 import ./tally { Tally }
@@ -46,7 +47,7 @@ pub fn raise(take plan: Plan) -> Vault {
   }
 
   base = outermost(plan).orbit
-  bounds = edge_rules.bounds_of(plan, plan.edges)
+  bounds = edge_rules.bounds_of(plan, plan.edges) + pins.bounds_of(plan, base)
   solution = heights.solve(bounds, base, choice.propose(plan, bounds, base))
     else panic("there is no conflict")
   Vault { plan, base, solution }
