@@ -30,7 +30,7 @@ pub spec fn can_suit(plan: Plan, edges: [Edge]) -> Bool {
 // An edge, followed from its start to its end or the other way.
 pub data Crossing { edge: Edge, is_forward: Bool }
 
-fn Crossing.reversed(self) -> Crossing { Crossing { ..self, is_forward: not @is_forward } }
+pub fn Crossing.reversed(self) -> Crossing { Crossing { ..self, is_forward: not @is_forward } }
 
 // The most that it may climb.
 fn Crossing.most(self) -> Height {
@@ -41,7 +41,7 @@ fn Crossing.most(self) -> Height {
   }
 }
 
-fn Crossing.bound(self, plan: Plan) -> Bound {
+pub fn Crossing.bound(self, plan: Plan) -> Bound {
   (start, end) = (plan.vertices[@edge.from].orbit, plan.vertices[@edge.to].orbit)
   (from, to) = if @is_forward { (start, end) } else { (end, start) }
   Bound { from, to, most: @most() }
@@ -62,13 +62,18 @@ pub fn bounds_of(plan: Plan, edges: [Edge]) -> List<Bound> {
   bounds
 }
 
+// The crossing that the bound at this index of `bounds_of` came from.
+pub fn crossing_at(edges: [Edge], index: Int) -> Crossing {
+  Crossing { edge: edges[index / 2], is_forward: index % 2 == 0 }
+}
+
 // Returns a loop of some of these edges that would have to end lower than it began.
 fn conflict_among(plan: Plan, edges: [Edge]) -> List<Crossing>? {
   claim (result is none) == can_suit(plan, edges)
   claim if result is some(conflict) { is_among(conflict, edges) and is_impossible(plan, conflict) }
 
   indexes = try heights.find_contradiction(plan.orbit_count, bounds_of(plan, edges))
-  conflict = indexes.map(index => Crossing { edge: edges[index / 2], is_forward: index % 2 == 0 })
+  conflict = indexes.map(index => crossing_at(edges, index))
   if not heights.is_falling_loop(conflict.map(crossing => crossing.bound(plan))) {
     panic("the edges that were found don't contradict each other")
   }
@@ -120,15 +125,26 @@ pub fn explain(plan: Plan, conflict: [Crossing]) -> Text {
   first = first_rise(steps)
   walk = steps[first..] + steps[..first]
 
-  var text = "contradictory markings: these edges would put {walk[0].names(plan).0} above itself"
-  for i, step in walk {
+  start = walk[0].names(plan).0
+  reasons = describe_walk(plan, start, walk, start)
+  "contradictory markings: these edges would put {start} above itself{reasons}"
+}
+
+// Goes from one named point to another, with a new line for each edge and each jump to a copy.
+pub fn describe_walk(plan: Plan, start: Str, walk: [Crossing], end: Str) -> Text {
+  var text = "", reached: Text = start
+  for step in walk {
     (from, to) = step.names(plan)
+    text.add(describe_jump(reached, from))
     text.add("\n  line {step.edge.source.line}: {step.describe(from, to)}")
-    next = walk[(i + 1) % walk.size].names(plan).0
-    if next != to { text.add("\n  symmetry: {to} is as high as {next}") }
+    reached = to
   }
 
-  text
+  text + describe_jump(reached, end)
+}
+
+fn describe_jump(from: Str, to: Str) -> Text {
+  if from == to { "" } else { "\n  symmetry: {from} is as high as {to}" }
 }
 
 fn Crossing.names(self, plan: Plan) -> (Text, Text) {

@@ -33,5 +33,35 @@ test "contradictory edges are reported before any height" {
 }
 
 test "heights that are each in range are refused if they can't hold together" {
-  expect verdict("{star}height A 2\nheight O 1").starts_with("contradictory markings")
+  expect verdict("{star}rise A O\nheight O 2\nheight B 2") == """
+    contradictory markings: these heights can't both hold
+      line 11: B has height 2
+      symmetry: B is as high as A
+      line 9: A rises to O
+      line 10: O has height 2
+    """
+}
+
+test "an unmarked edge is named if two heights would make it drop toward the center" {
+  expect verdict("{star}height A 2\nheight O 1") == """
+    contradictory markings: these heights can't both hold
+      line 9: A has height 2
+      line 7: A to O is unmarked and leads toward the center, so it can't drop
+      line 10: O has height 1
+    """
+}
+
+test "a point and its copies can be given the same height again, but not another" {
+  expect verdict("{star}height A 1\nheight A 1\nheight B 1") == "accepted"
+  expect verdict("{star}height A 2\nheight A 1") == """
+    contradictory markings: these heights can't both hold
+      line 9: A has height 2
+      line 10: A has height 1
+    """
+  expect verdict("{star}height A 2\nheight B 1") == """
+    contradictory markings: these heights can't both hold
+      line 9: A has height 2
+      symmetry: A is as high as B
+      line 10: B has height 1
+    """
 }
