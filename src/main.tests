@@ -395,12 +395,8 @@ test "every example but the contradiction makes a vault" with scenarios {
 // changed byte does.
 test "a damaged wedge is built or refused, and never crashes" (place: u16, other: u16)
     with scenarios {
-  var words = "{star}mirror E\ncenter O O\nrise F C\nlevel C A\nsize span 5 tier 4.5".replace(
-    "\n",
-    " \n ",
-  )
-    .split(' ')
-    .list()
+  text = "{star}mirror E\ncenter O O\nrise F C\nlevel C A\nsize span 5 tier 4.5"
+  var words = "{text}{each("", "\nheight O 2\nheight B 1")}".replace("\n", " \n ").split(' ').list()
   words[Int(place) % words.size] = words[Int(other) % words.size]
   with_wedge(words.join(" "), () => {
     outcome = run_command("in out")

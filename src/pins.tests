@@ -1,4 +1,6 @@
+import ./explanations { read_reason }
 import ./samples { star }
+import ./sketches { Recipe, Sketch, WrittenHeight }
 import ./vault
 
 fn verdict(text: Str) -> Text {
@@ -64,4 +66,54 @@ test "a point and its copies can be given the same height again, but not another
       symmetry: A is as high as B
       line 10: B has height 1
     """
+}
+
+test "a lone height is refused just when it's outside the model's range" (
+  recipe: Recipe,
+  pick: u8,
+) {
+  sketch = sketches.solvable(recipe) else return
+  climbs = sketch.climbs()
+  name = climbs.names[Int(pick) % climbs.names.size]
+  (lowest, highest) = climbs.range(name, sketch.outermost())
+  line = sketch.lines.size + 1
+  refusal = "line {line}: {name} can only have a height from {lowest} to {highest}"
+  for height in lowest - 1..=highest + 1 {
+    expect verdict("{sketch.text()}\nheight {name} {height}")
+      == if lowest <= height <= highest { "accepted" } else { refusal }
+  }
+}
+
+// The height that a line of an explanation gives, which has to be in the maker's file.
+fn read_height(text: Str, sketch: Sketch) -> WrittenHeight {
+  sketch.heights.first_where(given => {
+    text == "  line {given.line}: {given.name} has height {given.height}"
+  }) else panic("no such height: {text}")
+}
+
+test "heights are refused just when they can't hold, in words that add up" (recipe: Recipe) {
+  sketch = sketches.carelessly_pinned(recipe) else return
+  text = verdict(sketch.text())
+  expect (text == "accepted") == sketch.climbs().can_hold()
+  if text == "accepted" { return }
+
+  lines = text.lines()
+  last = lines.size - 1
+  (start, end) = (read_height(lines[1], sketch), read_height(lines[last], sketch))
+  reasons = lines[2..last].map(line => read_reason(line, sketch))
+  visited = reasons.map(reason => reason.from) + [end.name]
+  expect visited[0] == start.name and visited[1..] == reasons.map(reason => reason.to)
+  expect start.height + reasons.sum(reason => reason.least) > end.height
+
+  // It takes no detours, and leaves unmarked edges out if it can.
+  expect Set.of(visited).size == visited.size
+  expect text.contains("unmarked") == sketch.climbs(only_marked: true).can_hold()
+}
+
+test "the sketches' heights clash for every kind of reason" {
+  all = sketches.every_layout().filter_map(sketches.carelessly_pinned)
+  texts = all.map(sketch => verdict(sketch.text()))
+  for words in ["accepted", "rises", "drops to", "is level", "at most", "can't drop", "symmetry"] {
+    expect texts.any(text => text.contains(words))
+  }
 }

@@ -128,7 +128,7 @@ fn middle_of(corners: [Position]) -> Position {
 }
 
 test "each height and name sits on its own vertex, as fixed or as free" (recipe: Recipe) {
-  sketch = sketches.solvable(recipe) else return
+  sketch = each(sketches.solvable(recipe), sketches.pinned(recipe)) else return
   page = Page(sketch)
   for (id, is_free) in [("fixed", false), ("free", true)] {
     labels = page.shapes(id, "text")

@@ -5,19 +5,11 @@ import ./wedge { Tenths }
 
 fn vault_of(text: Str) -> Vault { vault.raise(plan.repeat(wedge.parse(text))) }
 
-// The corner that's farthest from the center, or of those, the first that a cell mentions.
-fn outermost(sketch: Sketch) -> Text {
-  sketch.cells
-      .flat_map(cell => cell.names)
-      .min_by(name => -(sketch.points[name].length() * 1e6).round())
-    else panic("it has cells")
-}
-
 test "the printed heights suit the sketch, and have the model's ranges" (recipe: Recipe) {
-  sketch = sketches.solvable(recipe) else return
+  sketch = each(sketches.solvable(recipe), sketches.pinned(recipe)) else return
   sketches.Climbs { names, most } = sketch.climbs()
   lines = heights_section(vault_of(sketch.text())).lines()
-  rim = sketch.points[outermost(sketch)]
+  rim = sketch.points[sketch.outermost()]
   base = names.find_where(name => sketch.are_copies(sketch.points[name], rim))
     else panic("a point is a copy of itself")
   expect lines[0] == "Heights, in tiers above {names[base]}"
@@ -26,6 +18,10 @@ test "the printed heights suit the sketch, and have the model's ranges" (recipe:
   expect rows.map(row => "{row[0]}") == names
   printed = rows.map(row => row[1].to_int() else panic("a height is a whole number"))
   expect printed[base] == 0
+  for given in sketch.heights {
+    expect rows.any(row => row.join(" ") == "{given.name} {given.height} fixed")
+  }
+
   for i, row in rows {
     (lowest, highest) = (-most[i][base], most[base][i])
     note: Text = if lowest < highest {
@@ -46,7 +42,7 @@ test "of two corners that are equally far out, heights are measured from the one
 }
 
 test "the printed counts are of the parts that the printed heights call for" (recipe: Recipe) {
-  sketch = sketches.solvable(recipe) else return
+  sketch = each(sketches.solvable(recipe), sketches.pinned(recipe)) else return
   built = vault_of(sketch.text())
   [first_line, counts, key, heights] = write(built, built.tally(), none)
       .split_text("\n\n")
@@ -83,7 +79,7 @@ fn rows_in(section: Str) -> List<List<Text>> {
 }
 
 test "a size changes no height and no part" (recipe: Recipe, edge: Tenths, tier: Tenths) {
-  sketch = sketches.solvable(recipe) else return
+  sketch = each(sketches.solvable(recipe), sketches.pinned(recipe)) else return
   plain = vault_of(sketch.text())
   sized =
     vault_of("{sketch.text()}\nsize edge {decimal.text(edge, 1)} tier {decimal.text(tier, 1)}")

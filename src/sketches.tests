@@ -40,6 +40,7 @@ pub fn every_layout() -> List<Recipe> {
 
 pub data WrittenCell { line: Int, names: List<Text> }
 pub data WrittenMark { line: Int, from: Text, to: Text, climb: Int }
+pub data WrittenHeight { line: Int, name: Text, height: Int }
 
 pub data Sketch {
   recipe: Recipe,
@@ -47,6 +48,7 @@ pub data Sketch {
   points: Map<Text, Position> = Map(),
   cells: List<WrittenCell> = [],
   marks: List<WrittenMark> = [],
+  heights: List<WrittenHeight> = [],
   tiles: Map<List<Place>, List<Position>> = Map(),  // The whole plan's cells, counterclockwise.
 }
 
@@ -74,6 +76,21 @@ pub fn solvable(recipe: Recipe) -> Sketch? {
 pub fn marked(recipe: Recipe) -> Sketch? {
   var sketch = try solvable(recipe), rng = random.new(Int(recipe.seed) + 1)
   for _ in 0..rng.below(4) { sketch.mark_path(edit rng) }
+  sketch
+}
+
+// The solvable wedge, with some heights that can all hold.
+pub fn pinned(recipe: Recipe) -> Sketch? {
+  var sketch = try solvable(recipe), rng = random.new(Int(recipe.seed) + 2)
+  for _ in 0..=rng.below(3) { sketch.give_height(sketch.climbs(), edit rng) }
+  sketch
+}
+
+// Here each height is picked without regard to the others, so two may clash.
+pub fn carelessly_pinned(recipe: Recipe) -> Sketch? {
+  var sketch = try solvable(recipe), rng = random.new(Int(recipe.seed) + 2)
+  climbs = sketch.climbs()
+  for _ in 0..rng.between(2, 5) { sketch.give_height(climbs, edit rng) }
   sketch
 }
 
@@ -187,6 +204,12 @@ pub fn Sketch.outline(self, cell: WrittenCell) -> List<Position> {
   cell.names.map(name => @points[name])
 }
 
+// The corner that's farthest from the center, or of those, the first that a cell mentions.
+pub fn Sketch.outermost(self) -> Text {
+  @cells.flat_map(cell => cell.names).min_by(name => -(@points[name].length() * 1e6).round())
+    else panic("it has cells")
+}
+
 pub fn Sketch.corners(self) -> Set<Place> { Set.of(@tiles.keys().flat_map(places => places)) }
 
 pub fn Sketch.sides(self) -> Set<List<Place>> {
@@ -217,6 +240,13 @@ pub fn Climbs.can_hold(self) -> Bool {
   every i in 0..@names.size { @most[i][i] >= 0 }
 }
 
+// The least and the most that one corner may be above another.
+pub fn Climbs.range(self, name: Str, base: Str) -> (Int, Int) {
+  from = @names.find(base) else panic("it's a corner")
+  to = @names.find(name) else panic("it's a corner")
+  (-@most[to][from], @most[from][to])
+}
+
 // Every vertex is a copy of a named one, so it's enough to try all the ways between those.
 pub fn Sketch.climbs(self, only_marked: Bool = false) -> Climbs {
   (corners, marked_sides) = (@corners(), @marked_sides())
@@ -233,6 +263,13 @@ pub fn Sketch.climbs(self, only_marked: Bool = false) -> Climbs {
     if only_marked or marked_sides.has(side) or not sides.has(side) { return limit }
     min(limit, if to.length() > from.length() + 1e-9 { 0 } else { 1 })
   }))
+
+  for given in @heights {
+    base = names.find(@outermost()) else panic("it's a corner")
+    point = names.find(given.name) else panic("it's a corner")
+    most[base][point] = min(most[base][point], given.height)
+    most[point][base] = min(most[point][base], -given.height)
+  }
 
   for via in 0..names.size {
     for from in 0..names.size {
@@ -374,4 +411,13 @@ fn Sketch.mark(edit self, path: [Text], climb: Int) {
   for i in 1..path.size {
     @marks.push(WrittenMark { line: @lines.size, from: path[i - 1], to: path[i], climb })
   }
+}
+
+// Gives one of the corners a height that these climbs allow it.
+fn Sketch.give_height(edit self, climbs: Climbs, edit rng: Rng) {
+  name = rng.choice(climbs.names) else panic("it has corners")
+  (lowest, highest) = climbs.range(name, @outermost())
+  height = rng.between(lowest, highest)
+  @lines.push("height {name} {height}")
+  @heights.push(WrittenHeight { line: @lines.size, name, height })
 }
