@@ -1,6 +1,6 @@
 #!/bin/sh
-# Runs a plan of 20,000 cells through the built program, $PROGRAM, without a size and with
-# one, and then contradicts it.
+# Runs a plan of 20,000 cells through the built program, $PROGRAM, as it is, with a size and with
+# given heights, and then contradicts it.
 set -eu
 
 # A wedge of 50 by 50 rhombuses. Point P3_4 is three edges east and four northeast of the center.
@@ -28,6 +28,22 @@ grep -q '^Plates, in mm: edge 58.5, tier 40.0, board 10006.6 by 10006.6$' out
 plates=$(sed '1,/^plate  *level/d' out | awk '{ print $1 }')
 test -n "$plates"
 for plate in $plates; do test "$(tail -n 1 "drawings/plate$plate.svg")" = '</svg>'; done
+
+# Raise one point as far as it goes, and then give every point the height that it got.
+{ cat large; echo 'height P25_25 50'; } > raised
+"$PROGRAM" raised drawings > out
+grep -q '^P25_25  *50  fixed$' out
+sed '1,/^Heights/d' out | awk '{ print "height", $1, $2 }' > given
+cat large given > pinned
+"$PROGRAM" pinned drawings > out
+awk '$3 == "fixed" { print "height", $1, $2 }' out | cmp - given
+
+echo 'height P5_5 49' >> raised
+code=0
+"$PROGRAM" raised refused 2> err || code=$?
+test "$code" = 1
+grep -q 'P25_25 has height 50' err
+grep -q 'P5_5 has height 49' err
 
 # The two borders of the wedge are copies of each other, and the other one rises.
 echo 'level P0_30 P0_31' >> large
