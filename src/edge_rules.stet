@@ -87,7 +87,7 @@ spec fn is_impossible(plan: Plan, conflict: [Crossing]) -> Bool {
   }
 }
 
-spec fn is_among(conflict: [Crossing], edges: [Edge]) -> Bool {
+pub spec fn is_among(conflict: [Crossing], edges: [Edge]) -> Bool {
   every crossing in conflict { edges.has(crossing.edge) }
 }
 

@@ -4,8 +4,29 @@ import ./heights { Bound, Height, Solution }
 import ./plan { Edge, Plan }
 import ./wedge { GivenHeight, Refusal }
 
+// Whether the point is a corner and is as high as the maker asked, if each orbit has this height.
+spec fn is_kept(plan: Plan, given: GivenHeight, by_orbit: [Height]) -> Bool {
+  point = plan.wedge.points.get(given.point) else return false
+  index = plan.vertex_at.get(point.at) else return false
+  vertex = plan.vertices.get(index) else return false
+  vertex.orbit < by_orbit.size and given.tiers is some(tiers) and by_orbit[vertex.orbit] == tiers
+}
+
+pub spec fn are_kept(plan: Plan, by_orbit: [Height]) -> Bool {
+  every given in plan.wedge.heights { is_kept(plan, given, by_orbit) }
+}
+
+// Whether there's a height for each orbit, and the base's is 0.
+pub spec fn is_measured_from(plan: Plan, base: Size, by_orbit: [Height]) -> Bool {
+  by_orbit.size == plan.orbit_count and base < by_orbit.size and by_orbit[base] == 0
+}
+
 // A given height that's on a corner, and in that corner's range.
 data Pin { line: Int, name: Text, orbit: Size, height: Height }
+
+spec fn Pin.holds(self, by_orbit: [Height]) -> Bool {
+  @orbit < by_orbit.size and by_orbit[@orbit] == @height
+}
 
 fn Pin.ceiling(self, base: Size) -> Bound { Bound { from: base, to: @orbit, most: @height } }
 
@@ -13,23 +34,51 @@ fn Pin.floor(self, base: Size) -> Bound { Bound { from: @orbit, to: base, most: 
 
 // Two bounds for each pin.
 fn bounds_for(pins: [Pin], base: Size) -> List<Bound> {
+  claim every by_orbit: [Height] {
+    if by_orbit.get(base) == 0 {
+      heights.all_hold(result, by_orbit) == every pin in pins { pin.holds(by_orbit) }
+    }
+  }
+
   pins.flat_map(pin => [pin.ceiling(base), pin.floor(base)])
 }
 
 // The bounds that the given heights add to the edges'. The edges mustn't contradict each other.
 pub fn bounds_of(plan: Plan, base: Size) -> List<Bound> {
+  claim every by_orbit: [Height] {
+    if succeeds and is_measured_from(plan, base, by_orbit) {
+      heights.all_hold(result, by_orbit) == are_kept(plan, by_orbit)
+    }
+  }
+
+  claim every by_orbit: [Height] {
+    if fails and is_measured_from(plan, base, by_orbit) {
+      not (edge_rules.suits_all(plan, plan.edges, by_orbit) and are_kept(plan, by_orbit))
+    }
+  }
+
+  claim if plan.wedge.heights.is_empty() { succeeds and result.is_empty() }
+
   if plan.wedge.heights.is_empty() { return [] }
 
   edge_bounds = edge_rules.bounds_of(plan, plan.edges)
   ranges = heights.solve(edge_bounds, base, List<Height>.filled(plan.orbit_count, 0))
     else panic("the edges can hold")
   pins = plan.wedge.heights.map(given => place(plan, given, ranges))
+  prove every by_orbit: [Height] {
+    are_kept(plan, by_orbit) == every pin in pins { pin.holds(by_orbit) }
+  }
+
   if find_clash(plan, base, pins) is some(clash) { fail Refusal { message: clash.explain(plan) } }
 
   bounds_for(pins, base)
 }
 
 fn place(plan: Plan, given: GivenHeight, ranges: Solution) -> Pin {
+  claim every by_orbit: [Height] {
+    if succeeds { result.holds(by_orbit) == is_kept(plan, given, by_orbit) }
+  }
+
   (line, name) = (given.line, plan.wedge.points[given.point].name)
   vertex = plan.find_vertex(given.point)
     else fail Refusal { message: "line {line}: {name} isn't a corner of any cell" }
@@ -45,6 +94,14 @@ fn place(plan: Plan, given: GivenHeight, ranges: Solution) -> Pin {
 // A walk from one pin that has to end above the other.
 data Clash { start: Pin, walk: List<Crossing>, end: Pin }
 
+spec fn Clash.is_impossible(self, plan: Plan, base: Size) -> Bool {
+  every by_orbit: [Height] {
+    if is_measured_from(plan, base, by_orbit) and @start.holds(by_orbit) and @end.holds(by_orbit) {
+      any step in @walk { not edge_rules.suits(plan, step.edge, by_orbit) }
+    }
+  }
+}
+
 // Unmarked edges are only blamed if the markings alone could all hold.
 fn find_clash(plan: Plan, base: Size, pins: [Pin]) -> Clash? {
   clash_among(plan, plan.edges.filter(edge => edge.slope is not none), base, pins)
@@ -52,6 +109,13 @@ fn find_clash(plan: Plan, base: Size, pins: [Pin]) -> Clash? {
 }
 
 fn clash_among(plan: Plan, edges: [Edge], base: Size, pins: [Pin]) -> Clash? {
+  claim if result is some(clash) {
+    pins.has(clash.start)
+      and pins.has(clash.end)
+      and edge_rules.is_among(clash.walk, edges)
+      and clash.is_impossible(plan, base)
+  }
+
   edge_bounds = edge_rules.bounds_of(plan, edges)
   bounds = edge_bounds + bounds_for(pins, base)
   indexes = try heights.find_contradiction(plan.orbit_count, bounds)
@@ -72,6 +136,8 @@ fn clash_among(plan: Plan, edges: [Edge], base: Size, pins: [Pin]) -> Clash? {
 }
 
 fn Clash.is_real(self, plan: Plan, base: Size) -> Bool {
+  claim if result { @is_impossible(plan, base) }
+
   way_back = @walk.reversed().map(step => step.reversed().bound(plan))
   heights.is_falling_loop(way_back + [@start.floor(base), @end.ceiling(base)])
 }

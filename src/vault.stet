@@ -10,7 +10,7 @@ import ./pins
 import ./plan { Cell, Plan, Vertex }
 import ./symmetry { Motion }
 import ./tally { Tally }
-import ./wedge { Mark, Refusal }
+import ./wedge { GivenHeight, Mark, Refusal }
 
 // `base` is the orbit of the corner that's farthest from the center. The solution is by orbit.
 pub type Vault { pub readonly plan: Plan, pub readonly base: Size, pub readonly solution: Solution }
@@ -25,20 +25,27 @@ pub type Vault { pub readonly plan: Plan, pub readonly base: Size, pub readonly 
     }
   }
 
-// Whether these heights put the base at 0, and make every edge as the maker asked.
+// Whether these heights put the base at 0, and make every edge and point as the maker asked.
 spec fn is_allowed(plan: Plan, base: Size, by_orbit: [Height]) -> Bool {
-  by_orbit.size == plan.orbit_count
-    and base < by_orbit.size
-    and by_orbit[base] == 0
+  pins.is_measured_from(plan, base, by_orbit)
     and suits_all(plan, plan.edges, by_orbit)
+    and pins.are_kept(plan, by_orbit)
 }
 
 pub fn raise(take plan: Plan) -> Vault {
   proved require plan.is_faithful()
-  claim if succeeds { identical(result.plan, old plan) }
+  claim if succeeds {
+    identical(result.plan, old plan) and result.base == outermost(old plan).orbit
+  }
 
   // It only refuses markings that no heights could satisfy.
   claim if fails {
+    every by_orbit: [Height] {
+      not is_allowed(old plan, outermost(old plan).orbit, by_orbit)
+    }
+  }
+
+  claim if fails and (old plan).wedge.heights.is_empty() {
     every by_orbit: [Height] { not suits_all(old plan, old plan.edges, by_orbit) }
   }
 
@@ -113,6 +120,15 @@ pub proof fn every_copy_of_a_marking_holds(vault: Vault, mark: Mark, motion: Mot
       and vault.plan.carries(motion, mark.to, to)
       and vault.height(to) - vault.height(from) == if mark.slope is :rising { 1 } else { 0 }
   }
+}
+
+// A point that was given a height has exactly that height, and is called fixed.
+pub proof fn every_given_height_holds(vault: Vault, given: GivenHeight) {
+  require vault.plan.wedge.heights.has(given)
+  claim vault.plan.vertex_at.get(vault.plan.wedge.points[given.point].at) is some(vertex)
+    and given.tiers is some(tiers)
+    and vault.elevation(vertex).height == tiers
+    and not vault.elevation(vertex).is_free()
 }
 
 // A cell's side only drops toward the center if it's a copy of an edge that was marked to do that.
