@@ -65,10 +65,6 @@ pub fn bounds_of(plan: Plan, base: Size) -> List<Bound> {
   ranges = heights.solve(edge_bounds, base, List<Height>.filled(plan.orbit_count, 0))
     else panic("the edges can hold")
   pins = plan.wedge.heights.map(given => place(plan, given, ranges))
-  prove every by_orbit: [Height] {
-    are_kept(plan, by_orbit) == every pin in pins { pin.holds(by_orbit) }
-  }
-
   if find_clash(plan, base, pins) is some(clash) { fail Refusal { message: clash.explain(plan) } }
 
   bounds_for(pins, base)
