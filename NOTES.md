@@ -28,7 +28,7 @@
 - If several corners are equally far from the center, heights are measured from the one that the cells mention first, and from its copies.
 - Tier n lies between the heights n - 1 and n, and a flat panel counts in the tier below it. So a point that hangs below the outermost corner has a negative height, and there can be a tier 0 or -1.
 - Each range is for one point by itself. Two free points can't always take any values from their ranges together.
-- The same file always gives the same vault, but the free heights may change if its cells are put in another order.
+- The same file always gives the same vault, but the free heights may change if its cells are put in another order, or if a free point is given the very height that was chosen for it.
 - Only one contradiction is reported at a time. It names an unmarked edge only if the markings alone could all hold.
 - A cell or a marking that's given twice, or that's a copy of another, counts once. Two names for one place are refused.
 - A refusal names a cell by its line, and by its corners in counterclockwise order, however they were written.
