@@ -27,13 +27,15 @@ pub spec fn can_suit(plan: Plan, edges: [Edge]) -> Bool {
   }
 }
 
+type Climb = Int where -1 <= it <= 1
+
 // An edge, followed from its start to its end or the other way.
 pub data Crossing { edge: Edge, is_forward: Bool }
 
 pub fn Crossing.reversed(self) -> Crossing { Crossing { ..self, is_forward: not @is_forward } }
 
 // The most that it may climb.
-fn Crossing.most(self) -> Height {
+fn Crossing.most(self) -> Climb {
   match @edge.slope {
     some(:rising) => if @is_forward { 1 } else { -1 }
     some(:level) => 0
