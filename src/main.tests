@@ -1,5 +1,6 @@
 // These tests run the real main on a simulated machine.
 import server/scenarios { CommandResult, read_file, run_command, write_file }
+import ./reports { dome_report, room_report }
 import ./samples { grid, pendant, skylight, star }
 
 fn with_wedge(text: Str, scene: fn()) {
@@ -97,6 +98,13 @@ fn expect_plates(text: Str, size: Str, plates: Str) {
 
 const dome: [u8] = embed "../examples/dome.wedge"
 const room: [u8] = embed "../examples/room.wedge"
+
+test "the dome and the room have their usual reports" with scenarios {
+  (example, stdout) = each((dome, dome_report), (room, room_report))
+  with_wedge(example.utf8_lossy(), () => {
+    expect run_command("in out") == CommandResult { stdout }
+  })
+}
 
 test "a size adds the plates to the report" with scenarios {
   plates = """
