@@ -390,6 +390,51 @@ test "a height gives the same view as marking a path up to its point" with scena
   })
 }
 
+const usual_size = "size edge 30 tier 40\n"
+
+const dome_plates = """
+
+  Plates, in mm: edge 30.0, tier 40.0, board 514.6 by 514.6
+  plate  level     cut  loose
+      6  240.0     0.0      0
+      5  200.0   480.0      0
+      4  160.0   480.0      0
+      3  120.0   890.5      0
+      2   80.0  1440.0      0
+      1   40.0  1413.6      0
+      0    0.0  1920.0      0
+
+  """
+
+test "writing out a copy of one of the dome's cells only adds its point" with scenarios {
+  with_wedge("{dome.utf8_lossy()}{usual_size}point G3 = B N\nsquare B D G G3", () => {
+    stdout = "{dome_report}G3  5  chosen freely, from 0 to 7\n{dome_plates}"
+    expect run_command("in out") == CommandResult { stdout }
+  })
+}
+
+test "writing out a copy of one of the room's cells only adds its points" with scenarios {
+  lines = "point H3 = F2 NW\npoint L3 = H3 N\npoint K3 = F2 N\nrhombus F2 H3 L3 K3"
+  with_wedge("{room.utf8_lossy()}{usual_size}{lines}", () => {
+    ending = """
+      H3  1  chosen freely, from -1 to 3
+      L3  1  chosen freely, from -1 to 2
+      K3  1  chosen freely, from 0 to 2
+
+      Plates, in mm: edge 30.0, tier 40.0, board 369.7 by 369.7
+      plate  level     cut  loose
+          5  200.0     0.0      0
+          4  160.0   480.0      0
+          3  120.0   960.0      0
+          2   80.0  1440.0      0
+          1   40.0  1680.0      0
+          0    0.0  1680.0      0
+
+      """
+    expect run_command("in out") == CommandResult { stdout: "{room_report}{ending}" }
+  })
+}
+
 const examples = embed "../examples/"
 
 test "every example but the contradiction makes a vault" with scenarios {
