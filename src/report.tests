@@ -1,5 +1,7 @@
 import ./pieces
 import ./plan
+import ./plate_drawing
+import ./scale { Scale }
 import ./sketches { Recipe, Sketch }
 import ./wedge { Tenths }
 
@@ -86,4 +88,23 @@ test "a size changes no height and no part" (recipe: Recipe, edge: Tenths, tier:
   expect sized.plan.cells.map(cell => sized.parts(cell))
     == plain.plan.cells.map(cell => plain.parts(cell))
   expect write(sized, sized.tally(), none) == write(plain, plain.tally(), none)
+}
+
+// The report, and the text of each plate's file.
+fn work_for(text: Str) -> (Text, List<Text>) {
+  built = vault_of(text)
+  stack = Stack(built, Scale { edge: 300, tier: 400 })
+  (
+    write(built, built.tally(), stack),
+    stack.numbers().map(plate => plate_drawing.draw(stack, plate)),
+  )
+}
+
+test "a cell that's a copy of an earlier one changes no height, range, part or plate" (
+  recipe: Recipe,
+) {
+  sketch = each(sketches.solvable(recipe), sketches.pinned(recipe))?.with_copies() else return
+  (written, left_out) = (work_for(sketch.text()), work_for(sketch.text_without_copies()))
+  expect written.0 == left_out.0
+  expect written.1 == left_out.1
 }

@@ -183,6 +183,28 @@ pub fn careless(recipe: Recipe) -> (Sketch, List<Fault>)? {
 
 pub fn Sketch.text(self) -> Text { @lines.join("\n") }
 
+// The same wedge, with a few more of its plan's cells written out.
+pub fn Sketch.with_copies(self) -> Sketch {
+  var sketch = copy self, rng = random.new(Int(@recipe.seed) + 3)
+  for _ in 0..=rng.below(8) { sketch.write_copy(edit rng) }
+  sketch
+}
+
+// The text, with a blank line for each cell that's a copy of one on an earlier line.
+pub fn Sketch.text_without_copies(self) -> Text {
+  var lines = copy @lines
+  for cell in @cells {
+    if @is_repeat(cell) { lines[cell.line - 1] = "" }
+  }
+
+  lines.join("\n")
+}
+
+pub fn Sketch.is_repeat(self, cell: WrittenCell) -> Bool {
+  images = @copies(@outline(cell)).map(image => footprint(image))
+  @cells.any(other => other.line < cell.line and images.has(footprint(@outline(other))))
+}
+
 // Every turn of these positions, and of their reflection.
 pub fn Sketch.copies(self, shape: [Position]) -> List<List<Position>> {
   var shapes: List<List<Position>> = [copy shape]
@@ -313,15 +335,33 @@ fn blank(recipe: Recipe) -> Sketch {
 fn Sketch.grow(edit self, edit rng: Rng) {
   start = rng.choice(@cells.flat_map(cell => cell.names)) else "O"
   at = @points[start]
-  var shapes = List.filled_by(24, i => (2 * (i % 8), 2 * (i % 8 + 1 + i / 8)))
-  rng.shuffle(edit shapes)
-  for (u, v) in shapes {
+  var untried = cell_shapes()
+  rng.shuffle(edit untried)
+  for (u, v) in untried {
     cell = cell_at(at, u, v)
     if @faults_of(cell).is_empty() {
       @add_cell(start, u, v, edit rng)
       return
     }
   }
+}
+
+// Writes out any of the plan's cells that has a named corner.
+fn Sketch.write_copy(edit self, edit rng: Rng) {
+  var choices = List<(Text, Int, Int)>()
+  for name, at in @points {
+    for (u, v) in cell_shapes() {
+      if @tiles.has(footprint(cell_at(at, u, v))) { choices.push((name, u, v)) }
+    }
+  }
+
+  (start, u, v) = rng.choice(choices) else panic("it has cells")
+  @add_cell(start, u, v, edit rng)
+}
+
+// Each way that a cell's two sides can leave a corner, in sixteenths of a turn.
+fn cell_shapes() -> List<(Int, Int)> {
+  List.filled_by(24, i => (2 * (i % 8), 2 * (i % 8 + 1 + i / 8)))
 }
 
 fn cell_at(at: Position, u: Int, v: Int) -> List<Position> {
