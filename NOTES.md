@@ -17,6 +17,7 @@
 11. A size never changes a height or a part.
 12. A run with a size leaves no plate that it didn't make, and removes nothing else. My wedge's own file is never replaced or removed.
 13. In any vault that's built, each point that I gave a height has exactly that height.
+14. A cell that's a copy of one on an earlier line changes no height, range, part or plate.
 
 ## Other rules
 - A `height` line is a marking, so rules 4 and 5 cover it, and it's repeated with the wedge. It may name a point that's only a corner of a cell's copy.
@@ -28,10 +29,10 @@
 - If several corners are equally far from the center, heights are measured from the one that the cells mention first, and from its copies.
 - Tier n lies between the heights n - 1 and n, and a flat panel counts in the tier below it. So a point that hangs below the outermost corner has a negative height, and there can be a tier 0 or -1.
 - Each range is for one point by itself. Two free points can't always take any values from their ranges together.
-- The same file always gives the same vault, but the free heights may change if its cells are put in another order, or if a free point is given the very height that was chosen for it.
+- The same file always gives the same vault, but the free heights may change if its cells are put in another order, as they are when a cell's copy is written above it, or if a free point is given the very height that was chosen for it.
 - Only one contradiction is reported at a time. It names an unmarked edge only if the markings alone could all hold.
 - A cell or a marking that's given twice, or that's a copy of another, counts once. Two names for one place are refused.
-- A refusal names a cell by its line, and by its corners in counterclockwise order, however they were written.
+- A refusal names a cell by its line, and by its corners in counterclockwise order, however they were written. A cell that repeats an earlier one is named as a copy of that.
 - A point needn't be a corner. One that isn't has no height, and isn't drawn.
 - A vault that doesn't go all the way around is turned in the view, so that its inside faces the eye. It goes all the way around if there's a cell in every direction from the center, besides those that touch the center. Then the view has north at the top, as the plan always does.
 - A size's numbers are plain digits, so `+30`, `30.`, `30.00` and `3e1` are refused.

@@ -38,7 +38,7 @@ fn Neighborhood.allows(self, by_orbit: [Height]) -> Bool {
 pub fn propose(plan: Plan, bounds: [Bound], base: Size) -> List<Height> {
   claim result.size == plan.orbit_count
 
-  tiles = plan.cells.filter(cell => cell.is_original).map(cell => Tile {
+  tiles = plan.cells.filter(cell => cell.is_original()).map(cell => Tile {
     orbits: cell.corners.map(corner => plan.vertices[corner].orbit),
     angle: plan.first_angle(cell),
   })

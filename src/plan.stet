@@ -10,8 +10,12 @@ import ./wedge { Mark, Refusal, Slope, Wedge }
 // Vertices that are copies of each other have the same orbit.
 pub data Vertex { at: Point, orbit: Size }
 
-// The corners are indexes of vertices, and run counterclockwise. `source` is a cell of the wedge.
-pub data Cell { corners: [Int; 4], source: Int, is_original: Bool }
+// The corners are indexes of vertices, and run counterclockwise. `source` is the first of the
+// wedge's cells that this is a copy of, and `sector` counts which copy of the wedge it's in.
+pub data Cell { corners: [Int; 4], source: Int, sector: Int }
+
+// Of a cell and all its copies, just one is the original, however many were written out.
+pub fn Cell.is_original(self) -> Bool { @sector == 0 }
 
 // Where the wedge gives an edge: the line of its marking or else its cell, and its two points.
 pub data Source { line: Int, from: Int, to: Int }
@@ -125,35 +129,41 @@ fn Plan.add_orbit(edit self, original: Point, motions: [Motion]) {
   @orbit_count += 1
 }
 
-// A cell that lies across the wedge's border is a copy of itself, and is only added once.
+// A cell that lies across the wedge's border is a copy of itself, and is only added once. All of a
+// cell's copies are added before the next line's, so a line that repeats one of them adds nothing.
 fn Plan.add_cells(edit self, motions: [Motion]) {
   proved require @wedge.symmetry.is_listed_by(motions), is_indexed(@vertices, @vertex_at)
   proved require @cells.is_empty()
   claim @has_faithful_cells()
 
   var seen = Set<List<Int>>()
-  for done, motion in motions {
+  for source, cell in @wedge.cells {
     invariant is_noted(@cells, seen) and are_different(@cells)
-    invariant every cell in @cells { @is_from_wedge(cell) }
-    invariant every i in 0..done {
-      every original in @wedge.cells { @has_copy_of_cell(original, motions[i]) }
+    invariant every other in @cells { @is_from_wedge(other) }
+    invariant every i in 0..source {
+      every motion in motions { @has_copy_of_cell(@wedge.cells[i], motion) }
     }
 
-    for source, cell in @wedge.cells {
+    for sector, motion in motions {
       invariant is_noted(@cells, seen) and are_different(@cells)
       invariant every other in @cells { @is_from_wedge(other) }
-      invariant every i in 0..done {
-        every original in @wedge.cells { @has_copy_of_cell(original, motions[i]) }
+      invariant every i in 0..source {
+        every other in motions { @has_copy_of_cell(@wedge.cells[i], other) }
       }
 
-      invariant every i in 0..source { @has_copy_of_cell(@wedge.cells[i], motion) }
+      invariant every i in 0..sector { @has_copy_of_cell(cell, motions[i]) }
 
       var corners = @copy_corners(cell, motion)
       if motion.is_mirrored { corners.swap(1, 3) }
       prove @carries_cell(motion, cell, corners)
-      add_once(edit @cells, edit seen, Cell { corners, source, is_original: motion == Motion {} })
+      add_once(edit @cells, edit seen, Cell { corners, source, sector })
     }
   }
+
+  // The wedge's own cells come first, so that a refusal names them sooner than their copies.
+  spec unsorted = @cells
+  @cells.sort_by(cell => cell.sector)
+  proof stay_different(unsorted, @cells)
 }
 
 fn add_once(edit cells: List<Cell>, edit seen: Set<List<Int>>, cell: Cell) {
@@ -169,7 +179,7 @@ fn add_once(edit cells: List<Cell>, edit seen: Set<List<Int>>, cell: Cell) {
 
 fn Plan.describe(self, cell: Cell) -> Text {
   original = @wedge.describe(@wedge.cells[cell.source])
-  if cell.is_original { original } else { "a copy of {original}" }
+  if cell.is_original() { original } else { "a copy of {original}" }
 }
 
 fn Plan.check_fit(self) {

@@ -82,10 +82,12 @@ fn expect_as_sketched(sketch: Sketch) {
 
   outlines = plan.cells.map(cell => cell.corners.map(corner => positions[corner]))
   expect outlines.map(outline => footprint(outline)).sorted() == sketch.tiles.keys().sorted()
-  written = sketch.cells.map(cell => footprint(sketch.outline(cell)))
+  originals = sketch.cells
+    .filter(cell => not sketch.is_repeat(cell))
+    .map(cell => footprint(sketch.outline(cell)))
   for i, cell in plan.cells {
     expect ruler.degrees_at(outlines[i], 0) == 45 * plan.first_angle(cell)
-    expect cell.is_original == written.has(footprint(outlines[i]))
+    expect cell.is_original() == originals.has(footprint(outlines[i]))
   }
 
   var climbs = Set<(Place, Place, Int)>(), unmarked = List<List<Place>>()

@@ -31,10 +31,16 @@ pub fn draw(vault: Vault) -> Picture {
       + vec2(padding, padding)
   })
 
+  written = Set.of(plan.wedge.cells.map(cell => {
+    cell.corners
+      .map(point => Int(plan.find_vertex(point) else panic("corners are placed")))
+      .sorted()
+  }))
+
   var layers = Layers {}
   for cell in plan.cells {
     for part in vault.parts(cell) { layers.add_part(part, cell, pixels) }
-    if cell.is_original {
+    if written.has(cell.corners.sorted()) {
       outline = sheet.points(cell.corners.map(corner => pixels[corner]))
       layers.wedge.push("<polygon points='{outline}'/>\n")
     }
