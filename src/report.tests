@@ -33,6 +33,7 @@ test "the printed heights suit the sketch, and have the model's ranges" (recipe:
     }
 
     expect row[2..].join(" ") == note
+    expect printed[i] >= 0 or printed[i] == highest
     for j in 0..names.size { expect printed[j] - printed[i] <= most[i][j] }
   }
 }

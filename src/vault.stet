@@ -25,6 +25,9 @@ pub type Vault { pub readonly plan: Plan, pub readonly base: Size, pub readonly 
     }
   }
 
+  // Nothing hangs below the base, unless it has to. Then it's as high as it can be.
+  claim every orbit, height in @solution.chosen { height >= min(0, @solution.highest[orbit]) }
+
 // Whether these heights put the base at 0, and make every edge and point as the maker asked.
 spec fn is_allowed(plan: Plan, base: Size, by_orbit: [Height]) -> Bool {
   pins.is_measured_from(plan, base, by_orbit)
@@ -101,6 +104,15 @@ pub proof fn free_means_another_is_allowed(vault: Vault, vertex: Size) {
   claim vault.elevation(vertex).is_free() == any other: [Height] {
     is_allowed(vault.plan, vault.base, other) and other[orbit] != vault.elevation(vertex).height
   }
+}
+
+// If a vertex is below the base, no other vault with the same markings has it any higher.
+pub proof fn nothing_hangs_needlessly(vault: Vault, vertex: Size, other: [Height]) {
+  require vertex < vault.plan.vertices.size, is_allowed(vault.plan, vault.base, other)
+
+  spec height = vault.elevation(vertex).height
+
+  claim height >= 0 or other[vault.plan.vertices[vertex].orbit] <= height
 }
 
 // Wherever the symmetry takes a vertex, there's one with the same height and the same range.
