@@ -18,12 +18,13 @@
 12. A run with a size leaves no plate that it didn't make, and removes nothing else. My wedge's own file is never replaced or removed.
 13. In any vault that's built, each point that I gave a height has exactly that height.
 14. A cell that's a copy of one on an earlier line changes no height, range, part or plate.
+15. No point is below 0 unless my markings force it, and then it's no lower than they force.
 
 ## Other rules
-- A `height` line is a marking, so rules 4 and 5 cover it, and it's repeated with the wedge. It may name a point that's only a corner of a cell's copy.
+- A `height` line is a marking, so rules 4, 5 and 15 cover it, and it's repeated with the wedge. It may name a point that's only a corner of a cell's copy.
 - A height has to be in the range that its point has with no `height` lines. Contradictory edges are reported first, since they leave no ranges, then the first height that's out of range or not on a corner, and only then two heights that can't both hold.
 - A height may be written `04` or `-0`, but not `+4` or `4.0`.
-- A marking may rise away from the center, and a free height may lie below the outermost corner even where the markings don't force that.
+- A marking may rise away from the center. Rule 15 comes before a low stack, so a point is kept at 0 even if that lifts others into another tier.
 - A gap with cells all around it is an opening, even if some of those cells only touch at a corner.
 - Only the `symmetry` and `mirror` lines count. A plan that's its own mirror image but has no `mirror` line can get different niches on its two sides.
 - If several corners are equally far from the center, heights are measured from the one that the cells mention first, and from its copies.

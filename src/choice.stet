@@ -1,5 +1,5 @@
-// Proposes heights where the markings leave a choice. This is only taste: `heights.solve` has the
-// last word, and keeps every edge right whatever is proposed here.
+// Proposes heights where the markings leave a choice. This is only taste: `vault.raise` has the
+// last word, and keeps every rule whatever is proposed here.
 import ./heights { Bound, Height }
 import ./niches { Form, Frame }
 import ./plan { Plan }
@@ -59,8 +59,14 @@ pub fn propose(plan: Plan, bounds: [Bound], base: Size) -> List<Height> {
     improve(start.chosen, around, base)
   })
 
-  candidates.max_by(by_orbit => tiles.sum(tile => tile.merit(by_orbit)))
+  best = candidates.max_by(by_orbit => tiles.sum(tile => tile.merit(by_orbit)))
     else panic("there is a pitch")
+  if best.all(height => height >= 0) { return best }
+
+  // Points that hang needlessly will be lifted, so the cells around them get another look. Lifting
+  // every start instead would change vaults in which nothing hangs.
+  hanging = heights.solve(distinct, base, best) else panic("the bounds can hold")
+  improve(heights.lift_to_base(distinct, base, hanging), around, base)
 }
 
 fn cone(plan: Plan, pitch: F64) -> List<Height> {

@@ -119,6 +119,24 @@ pub fn solve(bounds: [Bound], base: Size, wanted: [Height]) -> Solution? {
   Solution { lowest, highest, chosen: try highest_under(aim, bounds) }
 }
 
+// Lifts each node that was chosen below 0 to 0, or to the top of its range if that's lower. The
+// others only move if the bounds make them follow.
+pub fn lift_to_base(bounds: [Bound], base: Size, solution: Solution) -> List<Height> {
+  spec node_count = solution.chosen.size
+
+  proved require is_allowed(solution.chosen, node_count, bounds, base)
+  proved require is_allowed(solution.highest, node_count, bounds, base)
+  proved require is_under(solution.chosen, solution.highest)
+  claim is_allowed(result, node_count, bounds, base)
+  claim every node, height in result { height >= min(0, solution.highest[node]) }
+
+  floor: List<Height> = List.filled_by(solution.chosen.size, node => {
+    max(solution.chosen[node], min(0, solution.highest[node]))
+  })
+
+  lowest_over(floor, bounds) else panic("the highest heights are over the floor")
+}
+
 // Lowers nodes from the ceiling, only as far as the bounds force them, until every bound holds.
 // Each pass settles at least one more node, so only a contradiction could need more passes.
 fn highest_under(ceiling: [Height], bounds: [Bound]) -> List<Height>? {

@@ -66,6 +66,14 @@ test "ranges and choices agree with trying every height" (
   }
 
   if all.has(wanted) { expect solution.chosen == wanted }
+
+  // Lifting gives the lowest heights that drop no node, and leave none hanging needlessly.
+  unhung = all.filter(heights => every node in 0..4 {
+    heights[node] >= solution.chosen[node]
+      and (heights[node] >= 0 or heights[node] == solution.highest[node])
+  })
+
+  expect lift_to_base(bounds, 0, solution) == unhung.min_by(heights => heights.sum())
 }
 
 expect solve(row(), 0, [0, 5, 1, 5])?.chosen == [0, 1, 1, 2]

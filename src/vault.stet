@@ -58,8 +58,9 @@ pub fn raise(take plan: Plan) -> Vault {
 
   base = outermost(plan).orbit
   bounds = edge_rules.bounds_of(plan, plan.edges) + pins.bounds_of(plan, base)
-  solution = heights.solve(bounds, base, choice.propose(plan, bounds, base))
+  found = heights.solve(bounds, base, choice.propose(plan, bounds, base))
     else panic("there is no conflict")
+  solution = Solution { ..found, chosen: heights.lift_to_base(bounds, base, found) }
   Vault { plan, base, solution }
 }
 
