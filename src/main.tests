@@ -537,6 +537,91 @@ test "a point whose range ends at 0 is put there, with no height line" with scen
   })
 }
 
+fn dome_report_with(heights: Str) -> Text { "{dome_report.cut_text("Heights").0}{heights}" }
+
+test "the dome keeps its parts if its center is given the height that it had" with scenarios {
+  heights = """
+    Heights, in tiers above L2
+    O   6  fixed
+    A   5  fixed
+    B   5  fixed
+    C   5  fixed
+    D   5  fixed
+    F   4  chosen freely, from 4 to 5
+    G   4  chosen freely, from 4 to 5
+    H   4  chosen freely, from 3 to 5
+    J   4  chosen freely, from 3 to 5
+    K   3  chosen freely, from 2 to 4
+    L   3  chosen freely, from 2 to 4
+    M   3  chosen freely, from 2 to 4
+    P   3  chosen freely, from 2 to 4
+    Q   2  chosen freely, from 1 to 3
+    R   2  chosen freely, from 1 to 3
+    T   2  chosen freely, from 1 to 3
+    U   2  chosen freely, from 0 to 2
+    V   2  chosen freely, from 0 to 2
+    X   2  chosen freely, from 0 to 2
+    Y   1  chosen freely, from 0 to 2
+    Z   1  chosen freely, from 0 to 1
+    A2  1  chosen freely, from 0 to 1
+    B2  0  chosen freely, from 0 to 1
+    C2  1  chosen freely, from 0 to 1
+    D2  0  fixed
+    F2  0  fixed
+    G2  0  fixed
+    H2  0  fixed
+    J2  0  fixed
+    K2  0  fixed
+    L2  0  fixed
+
+    """
+  with_wedge("{dome.utf8_lossy()}{usual_size}height O 6", () => {
+    stdout = "{dome_report_with(heights)}{dome_plates}"
+    expect run_command("in out") == CommandResult { stdout }
+  })
+}
+
+test "the dome keeps its parts if two points are given the heights that they had" with scenarios {
+  heights = """
+    Heights, in tiers above L2
+    O   6  fixed
+    A   5  fixed
+    B   5  fixed
+    C   5  fixed
+    D   5  fixed
+    F   4  fixed
+    G   4  fixed
+    H   4  chosen freely, from 3 to 4
+    J   4  chosen freely, from 3 to 4
+    K   3  chosen freely, from 2 to 4
+    L   3  chosen freely, from 2 to 4
+    M   3  chosen freely, from 2 to 4
+    P   3  chosen freely, from 2 to 4
+    Q   2  chosen freely, from 1 to 3
+    R   2  chosen freely, from 1 to 3
+    T   2  chosen freely, from 1 to 3
+    U   2  chosen freely, from 0 to 2
+    V   2  chosen freely, from 0 to 2
+    X   2  chosen freely, from 0 to 2
+    Y   1  chosen freely, from 0 to 2
+    Z   1  chosen freely, from 0 to 1
+    A2  1  chosen freely, from 0 to 1
+    B2  0  chosen freely, from 0 to 1
+    C2  1  chosen freely, from 0 to 1
+    D2  0  fixed
+    F2  0  fixed
+    G2  0  fixed
+    H2  0  fixed
+    J2  0  fixed
+    K2  0  fixed
+    L2  0  fixed
+
+    """
+  with_wedge("{dome.utf8_lossy()}height O 6\nheight G 4", () => {
+    expect run_command("in out") == CommandResult { stdout: dome_report_with(heights) }
+  })
+}
+
 const examples = embed "../examples/"
 
 test "every example but the contradiction makes a vault" with scenarios {
