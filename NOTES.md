@@ -1,7 +1,7 @@
 # Notes
 
 ## Open questions about the spec
-- **What if two heights are each in range, but can't both hold?** The ticket lets me pick each from its own range, but in the dome `height O 1` with `height A 7` would break `rise A O`. Rules 1, 2, 3 and 13 leave no vault to build from such a pair, so for now it's refused as a contradiction, with both lines and the edges between them.
+None.
 
 ## Rules that must always hold
 1. Every vertex has one whole-number height. An edge that I marked as rising climbs exactly one tier, and one that I marked as level stays level.
@@ -19,10 +19,11 @@
 13. In any vault that's built, each point that I gave a height has exactly that height.
 14. A cell that's a copy of one on an earlier line changes no height, range, part or plate.
 15. No point is below 0 unless my markings force it, and then it's no lower than they force.
+16. `height` lines that all agree with the vault I'd get without them change no height, part or plate. They only narrow the ranges.
 
 ## Other rules
 - A `height` line is a marking, so rules 4, 5 and 15 cover it, and it's repeated with the wedge. It may name a point that's only a corner of a cell's copy.
-- A height has to be in the range that its point has with no `height` lines. Contradictory edges are reported first, since they leave no ranges, then the first height that's out of range or not on a corner, and only then two heights that can't both hold.
+- A height has to be in the range that its point has with no `height` lines. Contradictory edges are reported first, since they leave no ranges, then the first height that's out of range or not on a corner, and only then two heights that can't both hold, which are refused as a contradiction.
 - A height may be written `04` or `-0`, but not `+4` or `4.0`.
 - A marking may rise away from the center. Rule 15 comes before a low stack, so a point is kept at 0 even if that lifts others into another tier.
 - A gap with cells all around it is an opening, even if some of those cells only touch at a corner.
@@ -30,7 +31,8 @@
 - If several corners are equally far from the center, heights are measured from the one that the cells mention first, and from its copies.
 - Tier n lies between the heights n - 1 and n, and a flat panel counts in the tier below it. So a point that hangs below the outermost corner has a negative height, and there can be a tier 0 or -1.
 - Each range is for one point by itself. Two free points can't always take any values from their ranges together.
-- The same file always gives the same vault, but the free heights may change if its cells are put in another order, as they are when a cell's copy is written above it, or if a free point is given the very height that was chosen for it.
+- The same file always gives the same vault, but the free heights may change if its cells are put in another order, as they are when a cell's copy is written above it.
+- Rule 16 compares with the file that has no `height` lines at all. So once one line has moved a point, fixing another where it then lies can still change the parts.
 - Only one contradiction is reported at a time. It names an unmarked edge only if the markings alone could all hold.
 - A cell or a marking that's given twice, or that's a copy of another, counts once. Two names for one place are refused.
 - A refusal names a cell by its line, and by its corners in counterclockwise order, however they were written. A cell that repeats an earlier one is named as a copy of that.

@@ -31,10 +31,11 @@ data Neighborhood { tiles: List<Tile> = [], bounds: List<Bound> = [] }
 fn Neighborhood.merit(self, by_orbit: [Height]) -> Int { @tiles.sum(tile => tile.merit(by_orbit)) }
 
 fn Neighborhood.allows(self, by_orbit: [Height]) -> Bool {
-  @bounds.all(bound => by_orbit[bound.to] - by_orbit[bound.from] <= bound.most)
+  @bounds.all(bound => bound.allows(by_orbit))
 }
 
-// Returns a height for each orbit. The bounds mustn't contradict each other.
+// Returns a height for each orbit. They suit the bounds, which mustn't contradict each other, and
+// none hangs needlessly, so they're the ones that a vault with just those bounds gets.
 pub fn propose(plan: Plan, bounds: [Bound], base: Size) -> List<Height> {
   claim result.size == plan.orbit_count
 

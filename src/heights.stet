@@ -11,6 +11,8 @@ pub type Height = Int where -sky <= it <= sky
 // Going from one node to the other climbs at most this much.
 pub data Bound { from: Size, to: Size, most: Height }
 
+pub fn Bound.allows(self, heights: [Height]) -> Bool { heights[@to] - heights[@from] <= @most }
+
 pub spec fn holds(bound: Bound, heights: [Height]) -> Bool {
   bound.from < heights.size
     and bound.to < heights.size
@@ -41,9 +43,7 @@ pub fn find_contradiction(node_count: Size, bounds: [Bound]) -> List<Int>? {
 
   // The search isn't proved. But if it missed nothing, its costs are heights that suit every bound.
   heights = starts.map(node => Height(paths.cost(node) else panic("every node is a start")))
-  if bounds.any(bound => heights[bound.to] - heights[bound.from] > bound.most) {
-    panic("a contradiction was missed")
-  }
+  if bounds.any(bound => not bound.allows(heights)) { panic("a contradiction was missed") }
 
   none
 }

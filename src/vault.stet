@@ -57,9 +57,17 @@ pub fn raise(take plan: Plan) -> Vault {
   }
 
   base = outermost(plan).orbit
-  bounds = edge_rules.bounds_of(plan, plan.edges) + pins.bounds_of(plan, base)
-  found = heights.solve(bounds, base, choice.propose(plan, bounds, base))
-    else panic("there is no conflict")
+  edge_bounds = edge_rules.bounds_of(plan, plan.edges)
+  pin_bounds = pins.bounds_of(plan, base)
+  bounds = edge_bounds + pin_bounds
+
+  // Given heights only lead to a fresh choice if the vault wouldn't have them anyway.
+  var wanted = choice.propose(plan, edge_bounds, base)
+  if not pin_bounds.all(bound => bound.allows(wanted)) {
+    wanted = choice.propose(plan, bounds, base)
+  }
+
+  found = heights.solve(bounds, base, wanted) else panic("there is no conflict")
   solution = Solution { ..found, chosen: heights.lift_to_base(bounds, base, found) }
   Vault { plan, base, solution }
 }
