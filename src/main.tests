@@ -239,6 +239,20 @@ test "a wedge that's named as an old plate is refused, but only if it has a size
   })
 }
 
+const sized_star = "{star}rise F C\nlevel C A\nsize edge 30 tier 40"
+
+test "a save that fails leaves none of the earlier vault's plates" with scenarios {
+  with_wedge(sized_star, () => {
+    write_file("out/plate0.svg", "old\n")
+    write_file("out/plate1.svg/keep.txt", "mine\n")
+    write_file("out/plate2.svg", "old\n")
+    outcome = run_command("in out")
+    expect outcome.exit_code == 2 and outcome.stdout == "" and outcome.stderr.contains("plate1.svg")
+    expect read_file("out/plate2.svg")?.starts_with("<svg") == true
+    expect read_file("out/plate0.svg") is none and read_file("out/plate1.svg/keep.txt") == "mine\n"
+  })
+}
+
 test "a bad size is refused with its line, and nothing is saved" with scenarios {
   with_wedge("# A star.\nsize {each("span 4.8", "edge 30.25")} tier 40\n{star}", () => {
     outcome = run_command("in out")
