@@ -1,5 +1,5 @@
 // These tests run the real main on a simulated machine.
-import server/scenarios { CommandResult, read_file, run_command, write_file }
+import server/scenarios { CommandResult, main_host, read_file, run_command, write_file }
 import ./reports { dome_report, room_report }
 import ./samples { grid, pendant, skylight, star }
 
@@ -250,6 +250,49 @@ test "a save that fails leaves none of the earlier vault's plates" with scenario
     expect outcome.exit_code == 2 and outcome.stdout == "" and outcome.stderr.contains("plate1.svg")
     expect read_file("out/plate2.svg")?.starts_with("<svg") == true
     expect read_file("out/plate0.svg") is none and read_file("out/plate1.svg/keep.txt") == "mine\n"
+  })
+}
+
+// The star makes some of these again, and not others.
+const earlier_work: List<Text> = [
+  "plate-1.svg", "plate0.svg", "plate1.svg", "plate2.svg", "plate3.svg", "templates.svg",
+]
+
+fn write_earlier_work() {
+  for name in earlier_work + ["plan.svg", "view.svg"] { write_file("out/{name}", "old") }
+}
+
+fn expect_no_mixture() {
+  is_anything_saved = (earlier_work + ["plan.svg", "view.svg"]).any(name => {
+    read_file("out/{name}") is some(text) and text != "old"
+  })
+
+  expect not (is_anything_saved and earlier_work.any(name => read_file("out/{name}") == "old"))
+}
+
+test "whichever change to the disk fails, nothing new is beside earlier work" with scenarios {
+  with_wedge(sized_star, () => {
+    for changes in 0..1000 {
+      write_earlier_work()
+      main_host().edit_disk(disk => { disk.failing_changes = [changes] })
+      exit_code = run_command("in out").exit_code
+      has_failed = main_host().edit_disk(disk => replace(edit disk.failing_changes, []).is_empty())
+      expect_no_mixture()
+      if not has_failed {
+        expect exit_code == 0 and changes > earlier_work.size
+        return
+      }
+    }
+
+    panic("the run never got through")
+  })
+}
+
+test "a run that's killed or loses power leaves nothing new beside earlier work" with scenarios {
+  with_wedge(sized_star, () => {
+    write_earlier_work()
+    simulate(() => { _ = run_command("in out") })
+    expect_no_mixture()
   })
 }
 
