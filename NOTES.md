@@ -15,7 +15,7 @@ None.
 9. What's drawn on a plate or a template is true to size within 0.01 mm, and a plate has the printed cut length and loose pieces.
 10. A plan never exceeds my span.
 11. A size never changes a height or a part.
-12. A run with a size leaves no plate that it didn't make, and removes nothing else. My wedge's own file is never replaced or removed.
+12. A run with a size never leaves an earlier plate or template beside anything that it saved, even if it fails. It removes nothing else. My wedge's own file is never replaced or removed.
 13. In any vault that's built, each point that I gave a height has exactly that height.
 14. A cell that's a copy of one on an earlier line changes no height, range, part or plate.
 15. No point is below 0 unless my markings force it, and then it's no lower than they force.
@@ -41,7 +41,8 @@ None.
 - A size's numbers are plain digits, so `+30`, `30.`, `30.00` and `3e1` are refused.
 - A run without a size leaves old plates and templates alone, and says nothing.
 - Only a name that the command could have made counts as a plate's. So `plate02.svg`, `plate-0.svg` and `Plate2.svg` are left alone, and so is a folder of any name.
-- If an old plate is a link, the link is removed and what it leads to isn't.
+- If an old plate or template is a link, the link is removed and what it leads to isn't. But if the run makes a file of that name, and the link leads to the wedge or out of the folder, it stops before it changes anything.
 - No cut crosses another, or passes through a point twice. Two holes that touch at a corner get a path each.
 - A mark's lettering shrinks to fit on its wood, however small that makes it.
-- Earlier drawings in the folder are replaced, one at a time, after any old plates have been removed. If the wedge's own file is one of either, it's refused.
+- An earlier plan and view are replaced one at a time, after any old plates and templates have been removed, so a run that fails may leave them. If the wedge's own file is any of those, it's refused.
+- If an old plate or template can't be removed, it exits with 2, and those that were already removed stay gone.

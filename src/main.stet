@@ -33,8 +33,17 @@ fn build(options: Options) {
 
   // Only a run with a size removes anything, and only what it found to be stale.
   claim before io.remove(path, _) {
-    (scale.of returned some(_)) and any stale_plates(_, _, _) returned found {
+    (scale.of returned some(_)) and any stale_files(_, _) returned found {
       any name in found { identical(path, path_in(options.folder.path(), name)) }
+    }
+  }
+
+  // It saves nothing until all of that is gone.
+  claim before io.save(_, _, _) {
+    (scale.of returned none) or any stale_files(_, _) returned found {
+      every name in found {
+        any io.remove(path, _) returned _ { identical(path, path_in(options.folder.path(), name)) }
+      }
     }
   }
 
@@ -59,11 +68,18 @@ fn build(options: Options) {
     }
   }
 
-  stale = if stack is none { List<Text>() } else { stale_plates(folder, names, input) }
+  stale = if stack is none { List<Text>() } else { stale_files(folder, input) }
 
-  // Old plates go first, so that a failure never leaves one beside a full set of new ones.
+  // Even those that will be made again go first, or a failure could leave them beside new ones.
   io.make_folders(folder)
-  for name in stale { io.remove(path_in(folder, name)) }
+  for done, name in stale {
+    invariant every gone in stale[..done] {
+      any io.remove(path, _) returned _ { identical(path, path_in(folder, gone)) }
+    }
+
+    io.remove(path_in(folder, name))
+  }
+
   for (name, picture) in drawings {
     io.save("{folder}/{name}", sheet.compose(picture, summary, tally))
   }
@@ -82,18 +98,26 @@ fn build(options: Options) {
 
 fn path_in(folder: Path, name: Str) -> Path { "{folder}/{name}" }
 
-// The files in the folder that are named as plates, and that this run won't make.
-fn stale_plates(folder: Path, made: [Text], input: Path) -> List<Text> {
+fn is_plate_or_template(name: Str) -> Bool { plates.is_file_name(name) or name == templates_name }
+
+// The files in the folder that are named as plates or templates.
+fn stale_files(folder: Path, input: Path) -> List<Text> {
   claim if succeeds {
-    every name in result { plates.is_file_name(name) and not made.has(name) }
+    every name in result { is_plate_or_template(name) }
+  }
+
+  claim if succeeds {
+    every io.list(_) returned listed {
+      every entry in listed {
+        entry.stat.kind is :folder or not is_plate_or_template(entry.name) or result.has(entry.name)
+      }
+    }
   }
 
   entries = io.list(folder) catch io.Error { reason: :missing, .. } { return [] }
-  kept = Set.of(made)
   var stale = List<Text>()
   for entry in entries {
-    if entry.stat.kind is :folder or kept.has(entry.name) { continue }
-    if not plates.is_file_name(entry.name) { continue }
+    if entry.stat.kind is :folder or not is_plate_or_template(entry.name) { continue }
     if is_wedge(entry, input) {
       fail Refusal { message: "removing the old {entry.name} would remove the wedge" }
     }

@@ -38,6 +38,19 @@ expect_exit 0 "$PROGRAM" sized drawings
 test "$(cd drawings && echo *)" = 'plan.svg plate0.svg plate1.svg templates.svg view.svg'
 expect_text sized 'size edge 30'
 
+# So is one that's made again, unless it leads out of the folder. Then nothing is touched.
+echo mine | tee notes > drawings/notes
+ln -sf notes drawings/plate0.svg
+expect_exit 0 "$PROGRAM" sized drawings
+expect_text drawings/plate0.svg '</svg>'
+expect_text drawings/notes mine
+ln -sf ../notes drawings/plate0.svg
+echo old > drawings/plan.svg
+expect_exit 2 "$PROGRAM" sized drawings
+expect_text notes mine
+test "$(cat drawings/plan.svg)" = old
+rm drawings/plate0.svg
+
 # The wedge is known for an old plate by any other name, too.
 cp sized drawings/plate7.svg
 ln -s drawings/plate7.svg shortcut
