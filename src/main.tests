@@ -1,5 +1,6 @@
 // These tests run the real main on a simulated machine.
 import server/scenarios { CommandResult, main_host, read_file, run_command, write_file }
+import ./printouts { Printout }
 import ./reports { dome_report, room_report }
 import ./samples { grid, pendant, skylight, star }
 
@@ -293,6 +294,26 @@ test "a run that's killed or loses power leaves nothing new beside earlier work"
     write_earlier_work()
     simulate(() => { _ = run_command("in out") })
     expect_no_mixture()
+  })
+}
+
+test "the dome's templates go on as many sheets of paper as they need" with scenarios {
+  with_wedge("{dome.utf8_lossy()}size edge 50 tier 40", () => {
+    expect run_command("in out").exit_code == 0 and read_file("out/templates3.svg") is none
+    for i, name in ["templates.svg", "templates2.svg"] {
+      page = Printout(read_file("out/{name}") else panic("it was saved"))
+      expect page.size.x <= 190 and page.size.y <= 260
+      expect page.svg.contains(">page {i + 1} of 2<") and page.svg.contains(">50 mm<")
+    }
+  })
+}
+
+test "a wedge that's named as an old page of templates is refused" with scenarios {
+  with_wedge(star, () => {
+    write_file("out/templates2.svg", sized_star)
+    stderr = "honeycomb: removing the old templates2.svg would remove the wedge\n"
+    expect run_command("out/templates2.svg out") == CommandResult { exit_code: 1, stderr }
+    expect read_file("out/templates2.svg") == sized_star and read_file("out/plan.svg") is none
   })
 }
 
