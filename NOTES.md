@@ -1,7 +1,7 @@
 # Notes
 
 ## Open questions about the spec
-None.
+- **Should a figure be turned, if it would then fit the paper?** With an edge of 110 mm, a rhombus is too wide for a page, but would fit along it. For now no figure is turned, so it gets a wider page to itself.
 
 ## Rules that must always hold
 1. Every vertex has one whole-number height. An edge that I marked as rising climbs exactly one tier, and one that I marked as level stays level.
@@ -20,6 +20,7 @@ None.
 14. A cell that's a copy of one on an earlier line changes no height, range, part or plate.
 15. No point is below 0 unless my markings force it, and then it's no lower than they force.
 16. `height` lines that all agree with the vault I'd get without them change no height, part or plate. They only narrow the ranges.
+17. Every footprint and the curve appear once in the templates, whole. A page is only larger than 190 by 260 mm if its one figure needs that.
 
 ## Other rules
 - A `height` line is a marking, so rules 4, 5 and 15 cover it, and it's repeated with the wedge. It may name a point that's only a corner of a cell's copy.
@@ -40,7 +41,8 @@ None.
 - A vault that doesn't go all the way around is turned in the view, so that its inside faces the eye. It goes all the way around if there's a cell in every direction from the center, besides those that touch the center. Then the view has north at the top, as the plan always does.
 - A size's numbers are plain digits, so `+30`, `30.`, `30.00` and `3e1` are refused.
 - A run without a size leaves old plates and templates alone, and says nothing.
-- Only a name that the command could have made counts as a plate's. So `plate02.svg`, `plate-0.svg` and `Plate2.svg` are left alone, and so is a folder of any name.
+- Only a name that the command could have made counts as a plate's or a template's, however large its number. So `plate02.svg`, `plate-0.svg`, `Plate2.svg`, `templates1.svg` and `templates02.svg` are left alone, and so is a folder of any name.
+- Each figure goes on the first page of templates that has room for it. A lone page says "page 1 of 1".
 - If an old plate or template is a link, the link is removed and what it leads to isn't. But if the run makes a file of that name, and the link leads to the wedge or out of the folder, it stops before it changes anything.
 - No cut crosses another, or passes through a point twice. Two holes that touch at a corner get a path each.
 - A mark's lettering shrinks to fit on its wood, however small that makes it.

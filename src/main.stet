@@ -22,8 +22,6 @@ data Options {
 
 Options is cli.Cli { wedge as "WEDGE", folder as "FOLDER" }
 
-const templates_name = "templates.svg"
-
 fn build(options: Options) {
   // Nothing is saved unless the wedge has made a vault, and nothing is touched if it's refused.
   claim before io.save(_, _, _) { vault.raise returned _ }
@@ -56,9 +54,10 @@ fn build(options: Options) {
   tally = built.tally()
   summary = report.summary(built, tally)
   drawings = [("plan.svg", plan_drawing.draw(built)), ("view.svg", view.draw(built, real_size))]
+  pages = real_size.map(real => templates.draw(tally, real)) else []
   var names = drawings.map(((name, _)) => "{name}")
   if stack is some(sized) {
-    names.push(templates_name)
+    names.append(List.filled_by(pages.size, i => templates.file_name(i + 1)))
     names.append(sized.numbers().map(plate => plates.file_name(plate)))
   }
 
@@ -85,7 +84,7 @@ fn build(options: Options) {
   }
 
   if stack is some(sized) {
-    io.save("{folder}/{templates_name}", templates.draw(tally, sized.scale))
+    for i, page in pages { io.save("{folder}/{templates.file_name(i + 1)}", page) }
 
     // A tall vault has too many plates to hold at once, so each is drawn as it's saved.
     for plate in sized.numbers() {
@@ -98,7 +97,9 @@ fn build(options: Options) {
 
 fn path_in(folder: Path, name: Str) -> Path { "{folder}/{name}" }
 
-fn is_plate_or_template(name: Str) -> Bool { plates.is_file_name(name) or name == templates_name }
+fn is_plate_or_template(name: Str) -> Bool {
+  plates.is_file_name(name) or templates.is_file_name(name)
+}
 
 // The files in the folder that are named as plates or templates.
 fn stale_files(folder: Path, input: Path) -> List<Text> {

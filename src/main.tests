@@ -201,15 +201,30 @@ test "it never saves a plate or the templates over the wedge" with scenarios {
   })
 }
 
-const old_plates: List<Text> = ["plate3.svg", "plate-1.svg", "plate99999999999999999999.svg"]
+test "it never saves a later page of templates over the wedge" with scenarios {
+  text = "{star}size edge 150 tier 150"
+  with_wedge(text, () => {
+    write_file("templates2.svg", text)
+    stderr = "honeycomb: saving templates2.svg would overwrite the wedge\n"
+    expect run_command("templates2.svg .") == CommandResult { exit_code: 1, stderr }
+    expect read_file("templates2.svg") == text and read_file("plan.svg") is none
+  })
+}
+
+const old_files: List<Text> = [
+  "plate3.svg", "plate-1.svg", "plate99999999999999999999.svg", "templates2.svg", "templates10.svg",
+  "templates99999999999999999999.svg",
+]
 
 const other_files: List<Text> = [
   "plate.svg", "plate-.svg", "plate03.svg", "plate-0.svg", "plate+3.svg", "plate--3.svg",
   "plate3.5.svg", "plate3 copy.svg", "plate3.svg.bak", "plate3.png", "Plate3.svg", "template3.svg",
-  "plate7.svg/plate3.svg", "kept/plate3.svg",
+  "plate7.svg/plate3.svg", "kept/plate3.svg", "templates0.svg", "templates1.svg", "templates02.svg",
+  "templates-2.svg", "templates+2.svg", "templates 2.svg", "templates2.svg.bak", "Templates2.svg",
+  "templates7.svg/templates2.svg",
 ]
 
-test "a run with a size removes old plates, and nothing else" with scenarios {
+test "a run with a size removes old plates and templates, and nothing else" with scenarios {
   (ending, exit_code, is_removed) = each(
     ("size edge 30 tier 40", 0, true),
     ("", 0, false),
@@ -217,9 +232,9 @@ test "a run with a size removes old plates, and nothing else" with scenarios {
     ("size edge 30 tier 40\nrise C F", 1, false),
   )
   with_wedge("{star}rise F C\nlevel C A\n{ending}", () => {
-    for name in old_plates + other_files + ["plate2.svg"] { write_file("out/{name}", "old") }
+    for name in old_files + other_files + ["plate2.svg"] { write_file("out/{name}", "old") }
     expect run_command("in out").exit_code == Int(exit_code)
-    for name in old_plates { expect (read_file("out/{name}") is none) == is_removed }
+    for name in old_files { expect (read_file("out/{name}") is none) == is_removed }
     for name in other_files { expect read_file("out/{name}") == "old" }
     expect (read_file("out/plate2.svg") else "").starts_with(
       if is_removed { "<svg" } else { "old" }
@@ -257,6 +272,7 @@ test "a save that fails leaves none of the earlier vault's plates" with scenario
 // The star makes some of these again, and not others.
 const earlier_work: List<Text> = [
   "plate-1.svg", "plate0.svg", "plate1.svg", "plate2.svg", "plate3.svg", "templates.svg",
+  "templates2.svg",
 ]
 
 fn write_earlier_work() {

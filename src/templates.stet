@@ -9,8 +9,9 @@ import ./surface
 import ./tally { Tally }
 import ./true_size { Spot, label, letter_width, number, points }
 
-// In millimeters. The page fits across A4 or Letter paper, unless one figure is too wide for that.
-const usual_width = 190.0
+// In millimeters. A page fits on A4 or Letter paper, unless its one figure is too large for that.
+const paper_width = 190.0
+const paper_length = 260.0
 const gap = 6.0
 const font_size = 3.5
 const bar_length = 50.0
@@ -20,20 +21,60 @@ type Style = footprint | curve | bar
 
 data Figure { style: Style, spots: List<Spot>, caption: Text }
 
-pub fn draw(tally: Tally, scale: Scale) -> Text {
-  var page = Page { ring_radius: min(1.5, scale.edge_mm() / 5) }
-  page.write("Templates, in mm: {scale.describe()}")
-  page.write("Seen from below. A ring marks the part's own corner.")
-  for kind in tally.kinds() {
-    caption = "{kind.code()} x {tally.total(kind)}"
-    page.place(Figure { style: :footprint, spots: footprint(kind, scale), caption })
+// Returns the pages in order. Each figure goes on the first that has room for it.
+pub fn draw(tally: Tally, scale: Scale) -> List<Text> {
+  var by_page = List<List<Figure>>()
+  for figure in figures(tally, scale) {
+    if edit by_page.first_where(others => fit_together(others + [figure], scale)) is some(page) {
+      page.push(figure)
+    } else {
+      by_page.push([figure])
+    }
   }
 
+  List.filled_by(by_page.size, i => lay_out(by_page[i], scale, i + 1, by_page.size).finish())
+}
+
+// Pages are numbered from 1.
+pub fn file_name(page: Int) -> Text {
+  if page == 1 { "templates.svg" } else { "templates{page}.svg" }
+}
+
+// Whether `file_name` could have made this, for a number of any size. The first page has no digits.
+pub fn is_file_name(name: Str) -> Bool {
+  digits = name.strip_prefix("templates")?.strip_suffix(".svg") else return false
+  digits != "1" and not digits.starts_with("0") and digits.bytes.all(byte => byte.is_digit())
+}
+
+fn figures(tally: Tally, scale: Scale) -> List<Figure> {
+  footprints = tally.kinds().map(kind => {
+    caption = "{kind.code()} x {tally.total(kind)}"
+    Figure { style: :footprint, spots: footprint(kind, scale), caption }
+  })
+
   curve = surface.profile.map(((along, up)) => vec2(along * scale.edge_mm(), -up * scale.tier_mm()))
-  page.place(Figure { style: :curve, spots: curve, caption: "rising edge" })
+  footprints + [Figure { style: :curve, spots: curve, caption: "rising edge" }]
+}
+
+// A page's number never changes its size, since the row below that is wider.
+fn fit_together(on_page: [Figure], scale: Scale) -> Bool {
+  size = lay_out(on_page, scale, 1, 1).size
+  size.x <= paper_width and size.y <= paper_length
+}
+
+fn lay_out(on_page: [Figure], scale: Scale, page_number: Int, page_count: Int) -> Page {
+  var page = Page { ring_radius: min(1.5, scale.edge_mm() / 5) }
+  page.write("Templates, in mm: {scale.describe()}")
+  page.write("page {page_number} of {page_count}")
+  page.end_row()
+
+  page.write("Seen from below. A ring marks the part's own corner.")
   bar = [vec2(0.0, 0.0), vec2(bar_length, 0.0)]
   page.place(Figure { style: :bar, spots: bar, caption: "{bar_length} mm" })
-  page.finish()
+  page.end_row()
+
+  for figure in on_page { page.place(figure) }
+  page
 }
 
 // The side that leaves the part's own corner counterclockwise runs to the right.
@@ -60,18 +101,18 @@ fn width_of(text: Str) -> F64 { F64(text.size) * letter_width * font_size }
 
 // Returns the top left corner of a free space of this size.
 fn Page.reserve(edit self, space: Spot) -> Spot {
-  if @next.x > gap and @next.x + space.x + gap > usual_width { @next = vec2(gap, @size.y) }
+  if @next.x > gap and @next.x + space.x + gap > paper_width { @end_row() }
   corner = @next
   @size = @size.max(corner + space + vec2(gap, gap))
   @next.x += space.x + gap
   corner
 }
 
-// On a row of its own.
+fn Page.end_row(edit self) { @next = vec2(gap, @size.y) }
+
 fn Page.write(edit self, text: Str) {
   space = vec2(width_of(text), font_size)
   @labels.push(label(@reserve(space) + space.scale(0.5), font_size, text))
-  @next = vec2(gap, @size.y)
 }
 
 fn Page.place(edit self, figure: Figure) {

@@ -6,7 +6,7 @@ import ./wedge { Tenths }
 import ./ruler
 
 fn printed(text: Str, scale: Scale) -> List<Printout> {
-  [Printout(draw(vault_of(text).tally(), scale))]
+  draw(vault_of(text).tally(), scale).map(svg => Printout(svg))
 }
 
 fn box_around(spots: [Millimeters]) -> List<Millimeters> {
@@ -130,4 +130,13 @@ test "each page fits the paper, and has its heading, its number and everything c
     expect texts.has("Templates, in mm: {scale.describe()}")
     expect texts.has("page {i + 1} of {pages.size}")
   }
+}
+
+test "a figure that's too large for the paper gets a page to itself" {
+  pages = printed(star, Scale { edge: 300, tier: 3000 })
+  expect pages.map(page => (page.footprints().size, page.curves().size)) == [(2, 0), (0, 1)]
+}
+
+test "every page's file is named as a page" (page: Size) {
+  expect is_file_name(file_name(page + 1))
 }
