@@ -261,7 +261,7 @@ pub proof fn same_corners_come_in_order(
   // `b` is a cell from whichever corner it starts, so start it where `a` does.
   start_from_the_next(b[0], b[1], b[2], b[3], b_angle)
   start_from_the_next(b[1], b[2], b[3], b[0], 4 - b_angle)
-  start_from_the_next(b[2], b[3], b[0], b[1], b_angle)
+  start_from_the_next(b[2], b[3], b[0], b[1], b_angle)  // This reaches the last corner.
   angle = if shift % 2 == 0 { b_angle } else { 4 - b_angle }
   has_one_order(a, a_angle, b[(shift + 1) % 4], b[(shift + 2) % 4], b[(shift + 3) % 4], angle)
 }

@@ -11,8 +11,6 @@ spec fn is_noted(cells: [Cell], seen: Set<List<Int>>) -> Bool {
 proof fn stay_different(cells: [Cell], reordered: [Cell]) {
   require are_different(cells), is_permutation(cells, reordered)
   claim are_different(reordered)
-
-  permutation_distinct(cells, reordered, cell => cell.corners.sorted())
 }
 
 spec fn Plan.are_as_given(self, sides: Sides) -> Bool {

@@ -121,6 +121,7 @@ proof fn products_keep_order(a: Int, b: Int, c: Int, d: Int) {
   if a * a <= 2 * b * b and c * c <= 2 * d * d { mul_monotonic(c * c, 2 * d * d, 2 * b * b) }
 
   if a * a >= 2 * b * b and c * c >= 2 * d * d {
+    // One factor is made smaller, and then the other.
     mul_monotonic(2 * b * b, a * a, c * c)
     mul_monotonic(2 * d * d, c * c, 2 * b * b)
   }
