@@ -38,8 +38,8 @@ fn build(options: Options) {
 
   // It saves nothing until all of that is gone.
   claim before io.save(_, _, _) {
-    (scale.of returned none) or any stale_files(_, _) returned found {
-      every name in found {
+    (scale.of returned none) or any stale_files(searched, _) returned found {
+      identical(searched, options.folder.path()) and every name in found {
         any io.remove(path, _) returned _ { identical(path, path_in(options.folder.path(), name)) }
       }
     }
