@@ -2,16 +2,12 @@
 import cli
 import file_details
 import io
+import ./outputs { File, is_plate_or_template }
 import ./plan
-import ./plan_drawing
-import ./plate_drawing
 import ./plates { Stack }
 import ./report
 import ./scale
-import ./sheet
-import ./templates
 import ./vault
-import ./view
 import ./wedge { Refusal }
 
 // Builds a muqarnas vault from one wedge of its plan, draws it, and prints its parts and heights.
@@ -29,18 +25,20 @@ fn build(options: Options) {
     io.save never called and io.make_folders never called and io.remove never called
   }
 
-  // Only a run with a size removes anything, and only what it found to be stale.
+  // Only a run with a size removes anything, and only the old plates and templates that it found.
   claim before io.remove(path, _) {
-    (scale.of returned some(_)) and any stale_files(_, _) returned found {
-      any name in found { identical(path, path_in(options.folder.path(), name)) }
+    (scale.of returned some(_)) and any old_plates_and_templates(_) returned found {
+      any entry in found { identical(path, path_in(options.folder.path(), entry.name)) }
     }
   }
 
-  // It saves nothing until all of that is gone.
+  // It saves nothing until all of those are gone.
   claim before io.save(_, _, _) {
-    (scale.of returned none) or any stale_files(searched, _) returned found {
-      identical(searched, options.folder.path()) and every name in found {
-        any io.remove(path, _) returned _ { identical(path, path_in(options.folder.path(), name)) }
+    (scale.of returned none) or any old_plates_and_templates(searched) returned found {
+      identical(searched, options.folder.path()) and every entry in found {
+        any io.remove(path, _) returned _ {
+          identical(path, path_in(options.folder.path(), entry.name))
+        }
       }
     }
   }
@@ -49,84 +47,67 @@ fn build(options: Options) {
 
   (input, folder) = (options.wedge.path(), options.folder.path())
   built = vault.raise(plan.repeat(wedge.parse(io.read_text(input))))
-  real_size = scale.of(built.plan)
-  stack = real_size.map(real => Stack(built, real))
   tally = built.tally()
-  summary = report.summary(built, tally)
-  drawings = [("plan.svg", plan_drawing.draw(built)), ("view.svg", view.draw(built, real_size))]
-  pages = real_size.map(real => templates.draw(tally, real)) else []
-  var names = drawings.map(((name, _)) => "{name}")
-  if stack is some(sized) {
-    names.append(List.filled_by(pages.size, i => templates.file_name(i + 1)))
-    names.append(sized.numbers().map(plate => plates.file_name(plate)))
-  }
+  stack = scale.of(built.plan).map(real_size => Stack(built, real_size))
+  to_save = outputs.list(built, tally, stack)
 
-  for name in names {
-    if io.is_same_file(input, "{folder}/{name}") {
-      fail Refusal { message: "saving {name} would overwrite the wedge" }
-    }
-  }
+  // The wedge needs both guards. A run saves files that it doesn't remove, such as the plan, and
+  // removes files that it doesn't save, such as a taller vault's top plate. And a save follows a
+  // link, where a removal takes the link itself.
+  refuse_to_save_over(input, folder, to_save)
+  to_remove = if stack is none { List<io.Entry>() } else { old_plates_and_templates(folder) }
+  refuse_to_remove(input, to_remove)
 
-  stale = if stack is none { List<Text>() } else { stale_files(folder, input) }
-
-  // Even those that will be made again go first, or a failure could leave them beside new ones.
   io.make_folders(folder)
-  for done, name in stale {
-    invariant every gone in stale[..done] {
-      any io.remove(path, _) returned _ { identical(path, path_in(folder, gone)) }
-    }
-
-    io.remove(path_in(folder, name))
-  }
-
-  for (name, picture) in drawings {
-    io.save("{folder}/{name}", sheet.compose(picture, summary, tally))
-  }
-
-  if stack is some(sized) {
-    for i, page in pages { io.save("{folder}/{templates.file_name(i + 1)}", page) }
-
-    // A tall vault has too many plates to hold at once, so each is drawn as it's saved.
-    for plate in sized.numbers() {
-      io.save("{folder}/{plates.file_name(plate)}", plate_drawing.draw(sized, plate))
-    }
-  }
-
+  remove_all(folder, to_remove)
+  for file in take to_save { io.save(path_in(folder, file.name), file.into_text()) }
   io.write_stdout(report.write(built, tally, stack))
 }
 
 fn path_in(folder: Path, name: Str) -> Path { "{folder}/{name}" }
 
-fn is_plate_or_template(name: Str) -> Bool {
-  plates.is_file_name(name) or templates.is_file_name(name)
-}
-
-// The files in the folder that are named as plates or templates.
-fn stale_files(folder: Path, input: Path) -> List<Text> {
+// This includes those that will be made again, or a failed run could leave them beside new ones.
+fn old_plates_and_templates(folder: Path) -> List<io.Entry> {
   claim if succeeds {
-    every name in result { is_plate_or_template(name) }
+    every entry in result { is_plate_or_template(entry.name) }
   }
 
   claim if succeeds {
     every io.list(_) returned listed {
       every entry in listed {
-        entry.stat.kind is :folder or not is_plate_or_template(entry.name) or result.has(entry.name)
+        entry.stat.kind is :folder or not is_plate_or_template(entry.name) or result.has(entry)
       }
     }
   }
 
   entries = io.list(folder) catch io.Error { reason: :missing, .. } { return [] }
-  var stale = List<Text>()
+  entries.filter(entry => entry.stat.kind is not :folder and is_plate_or_template(entry.name))
+}
+
+fn remove_all(folder: Path, entries: [io.Entry]) {
+  for done, entry in entries {
+    invariant every gone in entries[..done] {
+      any io.remove(path, _) returned _ { identical(path, path_in(folder, gone.name)) }
+    }
+
+    io.remove(path_in(folder, entry.name))
+  }
+}
+
+fn refuse_to_save_over(input: Path, folder: Path, files: [File]) {
+  for file in files {
+    if io.is_same_file(input, path_in(folder, file.name)) {
+      fail Refusal { message: "saving {file.name} would overwrite the wedge" }
+    }
+  }
+}
+
+fn refuse_to_remove(input: Path, entries: [io.Entry]) {
   for entry in entries {
-    if entry.stat.kind is :folder or not is_plate_or_template(entry.name) { continue }
     if is_wedge(entry, input) {
       fail Refusal { message: "removing the old {entry.name} would remove the wedge" }
     }
-
-    stale.push(entry.name)
   }
-
-  stale
 }
 
 // Whether the entry is the wedge's file, or the link that the wedge was named by. Removing a link

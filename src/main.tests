@@ -88,6 +88,15 @@ test "it never saves over the wedge" with scenarios {
   })
 }
 
+test "a wedge that's named as a drawing in the folder is refused" with scenarios {
+  with_wedge(star, () => {
+    write_file("out/view.svg", star)
+    stderr = "honeycomb: saving view.svg would overwrite the wedge\n"
+    expect run_command("out/view.svg out") == CommandResult { exit_code: 1, stderr }
+    expect read_file("out/view.svg") == star and read_file("out/plan.svg") is none
+  })
+}
+
 // A size only adds the plates to the end of the report.
 fn expect_plates(text: Str, size: Str, plates: Str) {
   with_wedge(text, () => {
@@ -330,6 +339,28 @@ test "a wedge that's named as an old page of templates is refused" with scenario
     stderr = "honeycomb: removing the old templates2.svg would remove the wedge\n"
     expect run_command("out/templates2.svg out") == CommandResult { exit_code: 1, stderr }
     expect read_file("out/templates2.svg") == sized_star and read_file("out/plan.svg") is none
+  })
+}
+
+test "a wedge whose name only looks like a page's is built, and left as it was" with scenarios {
+  text = "{star}rise F C\nlevel C A\nsize edge 150 tier 40\n"
+  with_wedge("{star}rise F C\nlevel C A", () => {
+    write_file("out/templates1.svg", text)
+    write_file("out/templates9.svg", "old\n")
+    stdout = """
+      {run_command("in plain").stdout}
+      Plates, in mm: edge 150.0, tier 40.0, board 744.3 by 744.3
+      plate  level     cut  loose
+          2   80.0     0.0      0
+          1   40.0  2400.0      0
+          0    0.0  2400.0      0
+
+      """
+    expect run_command("out/templates1.svg out") == CommandResult { stdout }
+    expect read_file("out/templates1.svg") == text and read_file("out/templates9.svg") is none
+    for name in ["templates.svg", "templates2.svg"] {
+      expect read_file("out/{name}")?.starts_with("<svg") == true
+    }
   })
 }
 
