@@ -1,6 +1,6 @@
-// Proposes heights where the markings leave a choice. This is only taste: `vault.raise` has the
-// last word, and keeps every rule whatever is proposed here.
-import ./heights { Bound, Height }
+// Chooses heights where the markings leave a choice. What's promised of them is claimed on
+// `choose`, and the rest is taste.
+import ./heights { Bound, Height, Leeway }
 import ./niches { Form, Frame }
 import ./plan { Plan }
 
@@ -34,40 +34,50 @@ fn Neighborhood.allows(self, by_orbit: [Height]) -> Bool {
   @bounds.all(bound => bound.allows(by_orbit))
 }
 
-// Returns a height for each orbit. They suit the bounds, which mustn't contradict each other, and
-// none hangs needlessly, so they're the ones that a vault with just those bounds gets.
-pub fn propose(plan: Plan, bounds: [Bound], base: Size) -> List<Height> {
-  claim result.size == plan.orbit_count
+// Returns a height for each orbit.
+pub fn choose(plan: Plan, leeway: Leeway) -> List<Height> {
+  proved require leeway.lowest.size == plan.orbit_count
+  claim leeway.allows(result) and leeway.hangs_none_needlessly(result)
 
   tiles = plan.cells.filter(cell => cell.is_original()).map(cell => Tile {
     orbits: cell.corners.map(corner => plan.vertices[corner].orbit),
     angle: plan.first_angle(cell),
   })
 
-  distinct = Set.of(bounds).keys()  // Each copy of the wedge repeats the same bounds.
-  var around = List.filled(plan.orbit_count, Neighborhood {})
+  around = neighborhoods(tiles, leeway)
+  candidates = pitches.map(pitch => improve(leeway.fit(cone(plan, pitch)), around, leeway))
+  best = candidates.max_by(by_orbit => tiles.sum(tile => tile.merit(by_orbit)))
+    else panic("there is a pitch")
+
+  // It's the lift that keeps points from hanging. The cells around those that it moved then get
+  // another look, which can't undo it.
+  improve(leeway.lift_to_base(best), around, leeway)
+}
+
+// Whether each bound is in the neighborhoods of both its ends.
+spec fn has_every_bound(around: [Neighborhood], leeway: Leeway) -> Bool {
+  around.size == leeway.lowest.size and every bound in leeway.bounds {
+    bound.from < around.size
+      and bound.to < around.size
+      and around[bound.from].bounds.has(bound)
+      and around[bound.to].bounds.has(bound)
+  }
+}
+
+fn neighborhoods(tiles: [Tile], leeway: Leeway) -> List<Neighborhood> {
+  claim has_every_bound(result, leeway)
+
+  var around = List.filled(leeway.lowest.size, Neighborhood {})
   for tile in tiles {
     for orbit in Set.of(tile.orbits) { around[orbit].tiles.push(tile) }
   }
 
-  for bound in distinct {
+  for bound in leeway.bounds {
     around[bound.from].bounds.push(bound)
     around[bound.to].bounds.push(bound)
   }
 
-  candidates = pitches.map(pitch => {
-    start = heights.solve(distinct, base, cone(plan, pitch)) else panic("the bounds can hold")
-    improve(start.chosen, around, base)
-  })
-
-  best = candidates.max_by(by_orbit => tiles.sum(tile => tile.merit(by_orbit)))
-    else panic("there is a pitch")
-  if best.all(height => height >= 0) { return best }
-
-  // Points that hang needlessly will be lifted, so the cells around them get another look. Lifting
-  // every start instead would change vaults in which nothing hangs.
-  hanging = heights.solve(distinct, base, best) else panic("the bounds can hold")
-  improve(heights.lift_to_base(distinct, base, hanging), around, base)
+  around
 }
 
 fn cone(plan: Plan, pitch: F64) -> List<Height> {
@@ -84,15 +94,18 @@ fn cone(plan: Plan, pitch: F64) -> List<Height> {
   by_orbit
 }
 
-// Moves one orbit up or down a tier at a time, for as long as that adds merit. It never chooses
-// to hang a point below the base.
-fn improve(take by_orbit: List<Height>, around: [Neighborhood], base: Size) -> List<Height> {
-  claim result.size == (old by_orbit).size
+// Moves one orbit up or down a tier at a time, for as long as that adds merit.
+fn improve(take by_orbit: List<Height>, around: [Neighborhood], leeway: Leeway) -> List<Height> {
+  proved require leeway.allows(by_orbit), has_every_bound(around, leeway)
+  claim leeway.allows(result)
+
+  // No move goes down past the base.
+  claim every orbit, height in result { height >= min(0, (old by_orbit)[orbit]) }
 
   loop {
     var has_moved = false
     for orbit, neighborhood in around {
-      if orbit == base { continue }
+      if orbit == leeway.base { continue }
       for step in [1, -1] {
         if step < 0 and by_orbit[orbit] <= 0 { continue }
         before = neighborhood.merit(by_orbit)

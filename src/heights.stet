@@ -73,9 +73,6 @@ pub fn is_falling_loop(bounds: [Bound]) -> Bool {
   node == first.from and climb < 0
 }
 
-// Each list has a height for every node.
-pub data Solution { lowest: List<Height>, highest: List<Height>, chosen: List<Height> }
-
 // Whether these are heights for all the nodes, that suit every bound and put the base at 0.
 pub spec fn is_allowed(heights: [Height], node_count: Int, bounds: [Bound], base: Size) -> Bool {
   heights.size == node_count
@@ -88,53 +85,75 @@ pub spec fn is_under(low: [Height], high: [Height]) -> Bool {
   low.size == high.size and every node in 0..low.size { low[node] <= high[node] }
 }
 
-// Finds the range of each node's height above the base, and chooses heights near the wanted ones. A
-// node is only put above its wanted height if it has to be.
-pub fn solve(bounds: [Bound], base: Size, wanted: [Height]) -> Solution? {
-  require base < wanted.size
-  claim terminates
-  claim (result is not none) == can_hold(bounds, wanted.size)
-  claim if result is some(solution) {
-    is_allowed(solution.chosen, wanted.size, bounds, base)
-      and is_allowed(solution.lowest, wanted.size, bounds, base)
-      and is_allowed(solution.highest, wanted.size, bounds, base)
-  }
-
+// Bounds that can all hold, and the range that they leave each node's height above the base.
+pub type Leeway {
+  pub readonly bounds: List<Bound>,
+  pub readonly base: Size,
+  pub readonly lowest: List<Height>,
+  pub readonly highest: List<Height>,
+}
+  // Each end of a range can really be reached, and nothing outside it can.
+  claim is_allowed(@lowest, @lowest.size, @bounds, @base)
+  claim is_allowed(@highest, @lowest.size, @bounds, @base)
   claim every other: [Height] {
-    if result is some(solution) and is_allowed(other, wanted.size, bounds, base) {
-      is_under(solution.lowest, other) and is_under(other, solution.highest)
+    if is_allowed(other, @lowest.size, @bounds, @base) {
+      is_under(@lowest, other) and is_under(other, @highest)
     }
   }
 
-  var ceiling = List<Height>.filled(wanted.size, sky)
-  var floor = List<Height>.filled(wanted.size, -sky)
-  ceiling[base] = 0
-  floor[base] = 0
-  highest = try highest_under(ceiling, bounds)
-  lowest = try lowest_over(floor, bounds)
-  if highest[base] != 0 { panic("only a contradiction could push the base down") }
-
-  var aim: List<Height> = List.filled_by(wanted.size, node => max(wanted[node], lowest[node]))
-  aim[base] = 0
-  Solution { lowest, highest, chosen: try highest_under(aim, bounds) }
+pub spec fn Leeway.allows(self, heights: [Height]) -> Bool {
+  is_allowed(heights, @lowest.size, @bounds, @base)
 }
 
-// Lifts each node that was chosen below 0 to 0, or to the top of its range if that's lower. The
-// others only move if the bounds make them follow.
-pub fn lift_to_base(bounds: [Bound], base: Size, solution: Solution) -> List<Height> {
-  spec node_count = solution.chosen.size
+// Whether each node that's below the base is at the top of its range.
+pub spec fn Leeway.hangs_none_needlessly(self, heights: [Height]) -> Bool {
+  heights.size == @highest.size
+    and every node in 0..heights.size { heights[node] >= min(0, @highest[node]) }
+}
 
-  proved require is_allowed(solution.chosen, node_count, bounds, base)
-  proved require is_allowed(solution.highest, node_count, bounds, base)
-  proved require is_under(solution.chosen, solution.highest)
-  claim is_allowed(result, node_count, bounds, base)
-  claim every node, height in result { height >= min(0, solution.highest[node]) }
+// Returns none if the bounds contradict each other.
+pub fn Leeway.of(node_count: Size, bounds: [Bound], base: Size) -> Leeway? {
+  require base < node_count
+  claim terminates
+  claim (result is not none) == can_hold(bounds, node_count)
+  claim if result is some(leeway) { leeway.base == base and leeway.lowest.size == node_count }
+  claim every other: [Height] {
+    if result is some(leeway) { all_hold(leeway.bounds, other) == all_hold(bounds, other) }
+  }
 
-  floor: List<Height> = List.filled_by(solution.chosen.size, node => {
-    max(solution.chosen[node], min(0, solution.highest[node]))
-  })
+  distinct = Set.of(bounds).keys()  // Each copy of a wedge repeats the same bounds.
+  var ceiling = List<Height>.filled(node_count, sky)
+  var floor = List<Height>.filled(node_count, -sky)
+  ceiling[base] = 0
+  floor[base] = 0
+  highest = try highest_under(ceiling, distinct)
+  lowest = try lowest_over(floor, distinct)
+  if highest[base] != 0 { panic("only a contradiction could push the base down") }
 
-  lowest_over(floor, bounds) else panic("the highest heights are over the floor")
+  Leeway { bounds: distinct, base, lowest, highest }
+}
+
+// Heights near the wanted ones. A node is only put above its wanted height if it has to be.
+pub fn Leeway.fit(self, wanted: [Height]) -> List<Height> {
+  require wanted.size == @lowest.size
+  claim terminates
+  claim @allows(result)
+
+  var aim: List<Height> = List.filled_by(wanted.size, node => max(wanted[node], @lowest[node]))
+  aim[@base] = 0
+  highest_under(aim, @bounds) else panic("the lowest heights are under the aim")
+}
+
+// Lifts each node that's below 0 to 0, or to the top of its range if that's lower. The others only
+// move if the bounds make them follow.
+pub fn Leeway.lift_to_base(self, heights: [Height]) -> List<Height> {
+  proved require @allows(heights)
+  claim @allows(result) and @hangs_none_needlessly(result)
+
+  floor: List<Height> =
+    List.filled_by(heights.size, node => { max(heights[node], min(0, @highest[node])) })
+
+  lowest_over(floor, @bounds) else panic("the highest heights are over the floor")
 }
 
 // Lowers nodes from the ceiling, only as far as the bounds force them, until every bound holds.

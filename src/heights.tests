@@ -23,7 +23,7 @@ test "a contradiction is found just when no heights will do" (small: List<SmallB
   bounds = widen(small)
   found = find_contradiction(4, bounds)
   expect (found is not none) == solutions(bounds).is_empty()
-  expect (solve(bounds, 0, [0; 4]) is none) == solutions(bounds).is_empty()
+  expect (Leeway.of(4, bounds, 0) is none) == solutions(bounds).is_empty()
   if found is some(indexes) { expect is_falling_loop(indexes.map(index => bounds[index])) }
 }
 
@@ -57,38 +57,38 @@ test "ranges and choices agree with trying every height" (
 
   all = solutions(bounds)
   wanted: List<Height> = wishes.map(wish => wish)
-  solution = solve(bounds, 0, wanted) else panic("the bounds can hold")
-  expect all.has(solution.chosen)
+  leeway = Leeway.of(4, bounds, 0) else panic("the bounds can hold")
+  fitted = leeway.fit(wanted)
+  expect all.has(fitted)
   for node in 0..4 {
-    expect solution.lowest[node] == all.map(heights => heights[node]).min()
-    expect solution.highest[node] == all.map(heights => heights[node]).max()
-    expect solution.chosen[node] <= max(wanted[node], solution.lowest[node])
+    expect leeway.lowest[node] == all.map(heights => heights[node]).min()
+    expect leeway.highest[node] == all.map(heights => heights[node]).max()
+    expect fitted[node] <= max(wanted[node], leeway.lowest[node])
   }
 
-  if all.has(wanted) { expect solution.chosen == wanted }
+  if all.has(wanted) { expect fitted == wanted }
 
   // Lifting gives the lowest heights that drop no node, and leave none hanging needlessly.
   unhung = all.filter(heights => every node in 0..4 {
-    heights[node] >= solution.chosen[node]
-      and (heights[node] >= 0 or heights[node] == solution.highest[node])
+    heights[node] >= fitted[node] and (heights[node] >= 0 or heights[node] == leeway.highest[node])
   })
 
-  expect lift_to_base(bounds, 0, solution) == unhung.min_by(heights => heights.sum())
+  expect leeway.lift_to_base(fitted) == unhung.min_by(heights => heights.sum())
 }
 
-expect solve(row(), 0, [0, 5, 1, 5])?.chosen == [0, 1, 1, 2]
+expect Leeway.of(4, row(), 0)?.fit([0, 5, 1, 5]) == [0, 1, 1, 2]
 
 test "a bound can span several tiers" (node: Node, height: Wish) {
   bounds =
     row() + [Bound { from: 0, to: node, most: height }, Bound { from: node, to: 0, most: -height }]
   is_in_reach = height.abs() <= node
   expect (find_contradiction(4, bounds) is none) == is_in_reach
-  expect solve(bounds, 0, [0; 4]).map(found => solutions(bounds).has(found.chosen))
+  expect Leeway.of(4, bounds, 0).map(leeway => solutions(bounds).has(leeway.fit([0; 4])))
     == if is_in_reach { true } else { none }
 }
 
 test "a chain that settles only one node in each pass is solved, and closing it is noticed" {
   chain = List.filled_by(50, node => Bound { from: node, to: node + 1, most: -1 }).reversed()
-  expect solve(chain, 0, [0; 51])?.highest == List.filled_by(51, node => Height(-node))
-  expect solve(chain + [Bound { from: 50, to: 0, most: 1 }], 0, [0; 51]) is none
+  expect Leeway.of(51, chain, 0)?.highest == List.filled_by(51, node => Height(-node))
+  expect Leeway.of(51, chain + [Bound { from: 50, to: 0, most: 1 }], 0) is none
 }

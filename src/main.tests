@@ -662,6 +662,128 @@ test "a point whose range ends at 0 is put there, with no height line" with scen
   })
 }
 
+test "a given height is measured from the first of two corners that tie" with scenarios {
+  text = """
+    symmetry 1
+    point A = O E
+    point B = O N
+    point C = A N
+    point D = O W
+    point F = D N
+    square O B F D
+    square O A C B
+    rise C B
+    level F B
+    height O 1
+    """
+  with_wedge(text, () => {
+    stdout = """
+      2 cells in 2 tiers
+
+      Parts by tier
+      tier  N90  HN90  HB90  all
+         1    1     1     -    2
+         0    -     -     1    1
+       all    1     1     1    3
+
+      N   niche: a hood that closes at one high corner
+      HN  half niche: a niche cut off at the cell's diagonal
+      HB  half bracket: a bracket cut off at the cell's diagonal
+
+      Heights, in tiers above F
+      O   1  fixed
+      A   0  fixed
+      B   0  fixed
+      C  -1  fixed
+      D   0  chosen freely, from 0 to 1
+      F   0  fixed
+
+      """
+    expect run_command("in out") == CommandResult { stdout }
+  })
+}
+
+test "a mirrored cove slants the other way" with scenarios {
+  text = """
+    symmetry 1
+    mirror E
+    point A = O E
+    point B = O NE
+    point C = A NE
+    rhombus O A C B
+    rise C A
+    rise B O
+    level A O
+    """
+  with_wedge(text, () => {
+    stdout = """
+      2 cells in 1 tier
+
+      Parts by tier
+      tier  C45  C135  all
+         1    1     1    2
+       all    1     1    2
+
+      C  cove: a curve from one low edge to one high edge
+
+      Heights, in tiers above C
+      O  1  fixed
+      A  1  fixed
+      B  0  fixed
+      C  0  fixed
+
+      """
+    expect run_command("in out") == CommandResult { stdout }
+  })
+}
+
+test "a free point whose whole range is below 0 gets the top of it" with scenarios {
+  text = """
+    symmetry 1
+    point A = O E
+    point B = O N
+    point C = A N
+    point D = A E
+    point F = C E
+    point P = O W
+    point Q = B W
+    square O A C B
+    square A D F C
+    square P O B Q
+    rise C F
+    rise B C
+    rise O A
+    """
+  with_wedge(text, () => {
+    stdout = """
+      3 cells in 2 tiers
+
+      Parts by tier
+      tier  B90  HN90  HB90  C90  all
+         0    1     1     -    -    2
+        -1    -     -     1    1    2
+       all    1     1     1    1    4
+
+      B   bracket: a fan that spreads from one low corner
+      HN  half niche: a niche cut off at the cell's diagonal
+      HB  half bracket: a bracket cut off at the cell's diagonal
+      C   cove: a curve from one low edge to one high edge
+
+      Heights, in tiers above F
+      O  -1  fixed
+      A   0  fixed
+      B  -2  fixed
+      C  -1  fixed
+      D   0  fixed
+      F   0  fixed
+      P  -1  chosen freely, from -2 to -1
+      Q  -2  chosen freely, from -3 to -2
+
+      """
+    expect run_command("in out") == CommandResult { stdout }
+  })
+}
+
 fn dome_report_with(heights: Str) -> Text { "{dome_report.cut_text("Heights").0}{heights}" }
 
 test "the dome keeps its parts if its center is given the height that it had" with scenarios {

@@ -1,6 +1,6 @@
 // Pins points at the heights that the maker gave them, and refuses heights that can't hold.
 import ./edge_rules { Crossing }
-import ./heights { Bound, Height, Solution }
+import ./heights { Bound, Height, Leeway }
 import ./plan { Edge, Plan }
 import ./wedge { GivenHeight, Refusal }
 
@@ -43,16 +43,22 @@ fn bounds_for(pins: [Pin], base: Size) -> List<Bound> {
   pins.flat_map(pin => [pin.ceiling(base), pin.floor(base)])
 }
 
-// The bounds that the given heights add to the edges'. The edges mustn't contradict each other.
-pub fn bounds_of(plan: Plan, base: Size) -> List<Bound> {
+// The bounds that the given heights add to the edges'.
+pub fn bounds_of(plan: Plan, by_edges: Leeway) -> List<Bound> {
+  proved require every by_orbit: [Height] {
+    by_edges.allows(by_orbit)
+      == (is_measured_from(plan, by_edges.base, by_orbit)
+        and edge_rules.suits_all(plan, plan.edges, by_orbit))
+  }
+
   claim every by_orbit: [Height] {
-    if succeeds and is_measured_from(plan, base, by_orbit) {
+    if succeeds and is_measured_from(plan, by_edges.base, by_orbit) {
       heights.all_hold(result, by_orbit) == are_kept(plan, by_orbit)
     }
   }
 
   claim every by_orbit: [Height] {
-    if fails and is_measured_from(plan, base, by_orbit) {
+    if fails and is_measured_from(plan, by_edges.base, by_orbit) {
       not (edge_rules.suits_all(plan, plan.edges, by_orbit) and are_kept(plan, by_orbit))
     }
   }
@@ -61,16 +67,14 @@ pub fn bounds_of(plan: Plan, base: Size) -> List<Bound> {
 
   if plan.wedge.heights.is_empty() { return [] }
 
-  edge_bounds = edge_rules.bounds_of(plan, plan.edges)
-  ranges = heights.solve(edge_bounds, base, List<Height>.filled(plan.orbit_count, 0))
-    else panic("the edges can hold")
-  pins = plan.wedge.heights.map(given => place(plan, given, ranges))
+  base = by_edges.base
+  pins = plan.wedge.heights.map(given => place(plan, given, by_edges))
   if find_clash(plan, base, pins) is some(clash) { fail Refusal { message: clash.explain(plan) } }
 
   bounds_for(pins, base)
 }
 
-fn place(plan: Plan, given: GivenHeight, ranges: Solution) -> Pin {
+fn place(plan: Plan, given: GivenHeight, by_edges: Leeway) -> Pin {
   claim every by_orbit: [Height] {
     if succeeds { result.holds(by_orbit) == is_kept(plan, given, by_orbit) }
   }
@@ -79,7 +83,7 @@ fn place(plan: Plan, given: GivenHeight, ranges: Solution) -> Pin {
   vertex = plan.find_vertex(given.point)
     else fail Refusal { message: "line {line}: {name} isn't a corner of any cell" }
   orbit = plan.vertices[vertex].orbit
-  (lowest, highest) = (ranges.lowest[orbit], ranges.highest[orbit])
+  (lowest, highest) = (by_edges.lowest[orbit], by_edges.highest[orbit])
   if given.tiers is some(height) and lowest <= height <= highest {
     return Pin { line, name, orbit, height }
   }

@@ -118,7 +118,7 @@ fn expect_agreeing_heights_change_nothing(text: Str, seed: u32) {
   rng.shuffle(edit rows)
   lines = rows.first_items(rng.between(1, 4)).map(row => "\nheight {row[0]} {row[1]}")
   pinned = vault_of("{text}{lines.join("")}")
-  expect pinned.solution.chosen == plain.solution.chosen
+  expect pinned.chosen == plain.chosen
   expect pinned.tally().rows() == plain.tally().rows() and work_for(pinned).1 == work_for(plain).1
 }
 

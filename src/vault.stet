@@ -3,7 +3,7 @@ part matching
 
 import ./choice
 import ./edge_rules { suits_all }
-import ./heights { Height, Solution }
+import ./heights { Height, Leeway }
 import ./lattice { Point }
 import ./niches { Corner, Frame, Kind, Part }
 import ./pins
@@ -12,21 +12,27 @@ import ./symmetry { Motion }
 import ./tally { Tally }
 import ./wedge { GivenHeight, Mark, Refusal }
 
-// `base` is the orbit of the corner that's farthest from the center. The solution is by orbit.
-pub type Vault { pub readonly plan: Plan, pub readonly base: Size, pub readonly solution: Solution }
+// `base` is the orbit of the corner that's farthest from the center. The lists are by orbit.
+pub type Vault {
+  pub readonly plan: Plan,
+  pub readonly base: Size,
+  pub readonly chosen: List<Height>,
+  lowest: List<Height>,
+  highest: List<Height>,
+}
   claim @plan.is_faithful()
-  claim is_allowed(@plan, @base, @solution.chosen)
+  claim is_allowed(@plan, @base, @chosen)
 
   // Each end of a height's range can really be reached, and nothing outside it can.
-  claim is_allowed(@plan, @base, @solution.lowest) and is_allowed(@plan, @base, @solution.highest)
+  claim is_allowed(@plan, @base, @lowest) and is_allowed(@plan, @base, @highest)
   claim every other: [Height] {
     if is_allowed(@plan, @base, other) {
-      heights.is_under(@solution.lowest, other) and heights.is_under(other, @solution.highest)
+      heights.is_under(@lowest, other) and heights.is_under(other, @highest)
     }
   }
 
   // Nothing hangs below the base, unless it has to. Then it's as high as it can be.
-  claim every orbit, height in @solution.chosen { height >= min(0, @solution.highest[orbit]) }
+  claim every orbit, height in @chosen { height >= min(0, @highest[orbit]) }
 
 // Whether these heights put the base at 0, and make every edge and point as the maker asked.
 spec fn is_allowed(plan: Plan, base: Size, by_orbit: [Height]) -> Bool {
@@ -57,19 +63,17 @@ pub fn raise(take plan: Plan) -> Vault {
   }
 
   base = outermost(plan).orbit
-  edge_bounds = edge_rules.bounds_of(plan, plan.edges)
-  pin_bounds = pins.bounds_of(plan, base)
-  bounds = edge_bounds + pin_bounds
+  by_edges = Leeway.of(plan.orbit_count, edge_rules.bounds_of(plan, plan.edges), base)
+    else panic("the edges have no conflict")
+  pin_bounds = pins.bounds_of(plan, by_edges)
+  leeway = Leeway.of(plan.orbit_count, by_edges.bounds + pin_bounds, base)
+    else panic("the given heights don't clash")
 
   // Given heights only lead to a fresh choice if the vault wouldn't have them anyway.
-  var wanted = choice.propose(plan, edge_bounds, base)
-  if not pin_bounds.all(bound => bound.allows(wanted)) {
-    wanted = choice.propose(plan, bounds, base)
-  }
+  var chosen = choice.choose(plan, by_edges)
+  if not pin_bounds.all(bound => bound.allows(chosen)) { chosen = choice.choose(plan, leeway) }
 
-  found = heights.solve(bounds, base, wanted) else panic("there is no conflict")
-  solution = Solution { ..found, chosen: heights.lift_to_base(bounds, base, found) }
-  Vault { plan, base, solution }
+  Vault { plan, base, chosen, lowest: leeway.lowest, highest: leeway.highest }
 }
 
 // Of the corners that are farthest from the center, the one that the cells mention first.
@@ -90,18 +94,14 @@ pub fn Elevation.is_free(self) -> Bool { @lowest < @highest }
 
 pub spec fn Vault.height(self, vertex: Int) -> Height {
   found = @plan.vertices.get(vertex) else return 0
-  @solution.chosen.get(found.orbit) else 0
+  @chosen.get(found.orbit) else 0
 }
 
 pub fn Vault.elevation(self, vertex: Size) -> Elevation {
   claim result.height == @height(vertex)
 
   orbit = @plan.vertices[vertex].orbit
-  Elevation {
-    height: @solution.chosen[orbit],
-    lowest: @solution.lowest[orbit],
-    highest: @solution.highest[orbit],
-  }
+  Elevation { height: @chosen[orbit], lowest: @lowest[orbit], highest: @highest[orbit] }
 }
 
 // A height is called free exactly when the markings would allow another.
@@ -177,7 +177,7 @@ pub proof fn only_a_marking_drops_toward_the_center(
       plan.is_marked_to_rise(low, high)
     }
   } by {
-    prove edge_rules.suits(plan, edge, vault.solution.chosen)
+    prove edge_rules.suits(plan, edge, vault.chosen)
   }
 
   prove any edge in plan.edges { edge.joins(low, high) }
