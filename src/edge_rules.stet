@@ -69,6 +69,12 @@ pub fn crossing_at(edges: [Edge], index: Int) -> Crossing {
   Crossing { edge: edges[index / 2], is_forward: index % 2 == 0 }
 }
 
+// Searches the marked edges first, so that unmarked ones are only blamed if the markings alone
+// could all hold.
+pub fn find_blame<T: Owned>(plan: Plan, search: fn([Edge]) -> T?) -> T? {
+  search(plan.edges.filter(edge => edge.slope is not none)) else search(plan.edges)
+}
+
 // Returns a loop of some of these edges that would have to end lower than it began.
 fn conflict_among(plan: Plan, edges: [Edge]) -> List<Crossing>? {
   claim (result is none) == can_suit(plan, edges)
@@ -104,8 +110,7 @@ pub fn find_conflict(plan: Plan) -> List<Crossing>? {
     can_suit(plan, plan.edges.filter(edge => edge.slope is not none))
   }
 
-  conflict_among(plan, plan.edges.filter(edge => edge.slope is not none))
-    else conflict_among(plan, plan.edges)
+  find_blame(plan, edges => conflict_among(plan, edges))
 }
 
 // The place in a loop where the earliest line of rises begins.

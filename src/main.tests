@@ -55,6 +55,22 @@ test "contradictory markings exit with 1, and name the edges" with scenarios {
   })
 }
 
+test "a refusal gives its reason, and nothing is saved" with scenarios {
+  (text, reason) = each(
+    ("{star}rise A O\nlevel B O\nheight O 9", "these edges would put A above itself"),
+    ("{star}rise A O\nheight C 0\nheight O 2\nheight B 2", "line 12: B has height 2"),
+    (
+      "symmetry 8\npoint A = O E\npoint B = A N\npoint C = O N\nsquare O C B A",
+      "a copy of cell O A B C (line 5) overlaps",
+    ),
+  )
+  with_wedge(text, () => {
+    outcome = run_command("in out")
+    expect outcome.exit_code == 1 and outcome.stdout == "" and outcome.stderr.contains(reason)
+    expect read_file("out/plan.svg") is none and read_file("out/view.svg") is none
+  })
+}
+
 test "a file or a command line that can't be read exits with 2" with scenarios {
   with_wedge(star, () => {
     expect run_command("x out")

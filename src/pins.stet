@@ -32,7 +32,6 @@ fn Pin.ceiling(self, base: Size) -> Bound { Bound { from: base, to: @orbit, most
 
 fn Pin.floor(self, base: Size) -> Bound { Bound { from: @orbit, to: base, most: -@height } }
 
-// Two bounds for each pin.
 fn bounds_for(pins: [Pin], base: Size) -> List<Bound> {
   claim every by_orbit: [Height] {
     if by_orbit.get(base) == 0 {
@@ -69,7 +68,9 @@ pub fn bounds_of(plan: Plan, by_edges: Leeway) -> List<Bound> {
 
   base = by_edges.base
   pins = plan.wedge.heights.map(given => place(plan, given, by_edges))
-  if find_clash(plan, base, pins) is some(clash) { fail Refusal { message: clash.explain(plan) } }
+  if edge_rules.find_blame(plan, edges => clash_among(plan, edges, base, pins)) is some(clash) {
+    fail Refusal { message: clash.explain(plan) }
+  }
 
   bounds_for(pins, base)
 }
@@ -102,12 +103,6 @@ spec fn Clash.is_impossible(self, plan: Plan, base: Size) -> Bool {
   }
 }
 
-// Unmarked edges are only blamed if the markings alone could all hold.
-fn find_clash(plan: Plan, base: Size, pins: [Pin]) -> Clash? {
-  clash_among(plan, plan.edges.filter(edge => edge.slope is not none), base, pins)
-    else clash_among(plan, plan.edges, base, pins)
-}
-
 fn clash_among(plan: Plan, edges: [Edge], base: Size, pins: [Pin]) -> Clash? {
   claim if result is some(clash) {
     pins.has(clash.start)
@@ -116,8 +111,16 @@ fn clash_among(plan: Plan, edges: [Edge], base: Size, pins: [Pin]) -> Clash? {
       and clash.is_impossible(plan, base)
   }
 
-  edge_bounds = edge_rules.bounds_of(plan, edges)
-  bounds = edge_bounds + bounds_for(pins, base)
+  // The edges' bounds come first, so that they keep the indexes that `crossing_at` expects.
+  var bounds = edge_rules.bounds_of(plan, edges)
+  var pin_at = Map<Int, Int>()  // From a bound's index to that of the pin that it came from.
+  for index, pin in pins {
+    for bound in [pin.ceiling(base), pin.floor(base)] {
+      pin_at[bounds.size] = index
+      bounds.push(bound)
+    }
+  }
+
   indexes = try heights.find_contradiction(plan.orbit_count, bounds)
 
   // The edges can hold along with any one pin, so the loop leaves the base by one and comes back by
@@ -126,9 +129,9 @@ fn clash_among(plan: Plan, edges: [Edge], base: Size, pins: [Pin]) -> Clash? {
   steps = (indexes[first..] + indexes[..first]).reversed()
   last = steps.size - 1
   clash = Clash {
-    start: pins[(steps[0] - edge_bounds.size) / 2],
+    start: pins[pin_at[steps[0]]],
     walk: steps[1..last].map(index => edge_rules.crossing_at(edges, index).reversed()),
-    end: pins[(steps[last] - edge_bounds.size) / 2],
+    end: pins[pin_at[steps[last]]],
   }
 
   if not clash.is_real(plan, base) { panic("the heights that were found don't clash") }

@@ -44,6 +44,16 @@ test "heights that are each in range are refused if they can't hold together" {
     """
 }
 
+test "a height that has no part in a clash isn't blamed" {
+  expect verdict("{star}rise A O\nheight C 0\nheight O 2\nheight B 2") == """
+    contradictory markings: these heights can't both hold
+      line 12: B has height 2
+      symmetry: B is as high as A
+      line 9: A rises to O
+      line 11: O has height 2
+    """
+}
+
 test "an unmarked edge is named if two heights would make it drop toward the center" {
   expect verdict("{star}height A 2\nheight O 1") == """
     contradictory markings: these heights can't both hold
