@@ -2,19 +2,15 @@
 // takes only the heights from the program.
 import vectors { vec2 }
 import ./pieces { Piece }
-import ./plan
 import ./ruler { Place, Position, footprint, place }
 import ./sketches { Sketch }
-import ./vault { Vault }
-import ./wedge
+import ./stages { vault_of }
 
 // A side of a part, with the part across it, if any. If there's none, it may face an opening.
 pub data Rim { piece: Int, ends: [Position; 2], across: Int?, faces_opening: Bool }
 
 // `plates` has the plates' numbers, from the top down.
 pub data Model { plates: List<Int>, pieces: List<Piece>, rims: List<Rim> }
-
-pub fn vault_of(text: Str) -> Vault { vault.raise(plan.repeat(wedge.parse(text))) }
 
 pub fn Model.new(sketch: Sketch) -> Model {
   built = vault_of(sketch.text())

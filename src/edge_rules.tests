@@ -1,20 +1,19 @@
 import ./explanations { read_reason }
 import ./samples { star }
 import ./sketches { Recipe }
-import ./wedge
+import ./stages { verdict }
 
-fn verdict(marks: Str, cells: Str = star) -> Text {
-  whole = plan.repeat(wedge.parse("{cells}{marks}"))
-  conflict = find_conflict(whole) else return "accepted"
-  explain(whole, conflict).trim_prefix("contradictory markings: these edges would put ")
+// The verdict, without the words that every conflict begins with.
+fn conflict_in(marks: Str, cells: Str = star) -> Text {
+  verdict("{cells}{marks}").trim_prefix("contradictory markings: these edges would put ")
 }
 
-expect verdict("") == "accepted"
-expect verdict("rise F C A O") == "accepted"
-expect verdict("rise O A") == "accepted"  // The center hangs down.
+expect conflict_in("") == "accepted"
+expect conflict_in("rise F C A O") == "accepted"
+expect conflict_in("rise O A") == "accepted"  // The center hangs down.
 
 test "an edge can't be both rising and level" {
-  expect verdict("level F C\nrise F C") == """
+  expect conflict_in("level F C\nrise F C") == """
     F above itself
       line 10: F rises to C
       line 9: C is level with F
@@ -25,7 +24,7 @@ test "an edge can't be both rising and level" {
 const lone = star.replace("symmetry 8", "symmetry 1")
 
 test "the rises around a cell have to cancel, and other markings aren't blamed" {
-  expect verdict("rise A O\nrise F C A\nrise D A\nlevel D F", lone) == """
+  expect conflict_in("rise A O\nrise F C A\nrise D A\nlevel D F", lone) == """
     F above itself
       line 10: F rises to C
       line 10: C rises to A
@@ -35,7 +34,7 @@ test "the rises around a cell have to cancel, and other markings aren't blamed" 
 }
 
 test "an unmarked edge is named if it would have to drop too far" {
-  expect verdict("rise F C A D", lone) == """
+  expect conflict_in("rise F C A D", lone) == """
     F above itself
       line 9: F rises to C
       line 9: C rises to A
@@ -45,7 +44,7 @@ test "an unmarked edge is named if it would have to drop too far" {
 }
 
 test "markings can contradict each other through the symmetry" {
-  expect verdict("rise A O\nlevel B O") == """
+  expect conflict_in("rise A O\nlevel B O") == """
     A above itself
       line 9: A rises to O
       line 10: O is level with B
@@ -54,7 +53,7 @@ test "markings can contradict each other through the symmetry" {
 }
 
 test "an unmarked edge is named if it would have to drop toward the center" {
-  expect verdict("rise A C") == """
+  expect conflict_in("rise A C") == """
     A above itself
       line 9: A rises to C
       line 7: C to B is unmarked and leads toward the center, so it can't drop
@@ -64,7 +63,7 @@ test "an unmarked edge is named if it would have to drop toward the center" {
 
 test "markings are refused just when they can't hold, in words that add up" (recipe: Recipe) {
   sketch = each(sketches.marked(recipe), sketches.fully_marked(recipe)) else return
-  text = verdict("", sketch.text())
+  text = conflict_in("", sketch.text())
   expect (text == "accepted") == sketch.climbs().can_hold()
   if text == "accepted" { return }
 
@@ -82,7 +81,7 @@ test "markings are refused just when they can't hold, in words that add up" (rec
 test "the sketches lead to every kind of reason" {
   recipes = sketches.every_layout()
   all = recipes.filter_map(sketches.marked) + recipes.filter_map(sketches.fully_marked)
-  texts = all.map(sketch => verdict("", sketch.text()))
+  texts = all.map(sketch => conflict_in("", sketch.text()))
   for words in ["accepted", "rises", "drops to", "is level", "at most", "can't drop", "symmetry"] {
     expect texts.any(text => text.contains(words))
   }

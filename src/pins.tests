@@ -1,12 +1,7 @@
 import ./explanations { read_reason }
 import ./samples { star }
 import ./sketches { Recipe, Sketch, WrittenHeight }
-import ./vault
-
-fn verdict(text: Str) -> Text {
-  _ = vault.raise(plan.repeat(wedge.parse(text))) catch refusal { return refusal.message }
-  "accepted"
-}
+import ./stages { verdict }
 
 test "a height outside its range is refused, however many digits it has" {
   huge = each("4294967297", "9223372036854775807", "9223372036854775808", "18446744073709551617")

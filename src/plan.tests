@@ -1,13 +1,7 @@
 import ./ruler { Place, footprint, place }
 import ./samples { grid, star }
 import ./sketches { Recipe, Sketch }
-
-fn plan_of(text: Str) -> Plan { repeat(wedge.parse(text)) }
-
-fn complaint(text: Str) -> Text {
-  _ = plan_of(text) catch refusal { return refusal.message }
-  "accepted"
-}
+import ./stages { plan_of, verdict }
 
 // Cells, vertices, edges, orbits and openings.
 fn counts(text: Str) -> (Int, Int, Int, Int, Int) {
@@ -50,23 +44,23 @@ test "markings that disagree about an edge are all kept" {
 }
 
 test "a wedge that doesn't make one plan is refused" {
-  expect complaint("{star}point G = O N\npoint H = A N\nsquare O A H G")
+  expect verdict("{star}point G = O N\npoint H = A N\nsquare O A H G")
     == "cell O A H G (line 11) overlaps cell O A C B (line 7)"
-  expect complaint("symmetry 8\npoint A = O E\npoint B = A N\npoint C = O N\nsquare O A B C")
+  expect verdict("symmetry 8\npoint A = O E\npoint B = A N\npoint C = O N\nsquare O A B C")
     == "a copy of cell O A B C (line 5) overlaps cell O A B C (line 5)"
-  expect complaint(grid.replace("square A D F B", "").replace("square O A B C", ""))
+  expect verdict(grid.replace("square A D F B", "").replace("square O A B C", ""))
     == "nothing joins a copy of cell B F G H (line 11) to cell B F G H (line 11)"
 
   offset = "point P = G NE SE W\npoint Q = P N\npoint R = Q W\npoint T = P W\nsquare P Q R T"
-  expect complaint("{grid}{offset}")
+  expect verdict("{grid}{offset}")
     == "cell P Q R T (line 17) meets cell B F G H (line 11) partway along an edge"
 }
 
 test "a marking has to be on an edge" {
-  expect complaint("{star}point G = F E\nrise G F") == "line 10: no cell has an edge from G to F"
+  expect verdict("{star}point G = F E\nrise G F") == "line 10: no cell has an edge from G to F"
 
   // This leaves a notch in each side of the grid, with a corner at D and another at F.
-  expect complaint("{grid.replace("square A D F B", "")}level D F")
+  expect verdict("{grid.replace("square A D F B", "")}level D F")
     == "line 13: no cell has an edge from D to F"
 }
 
@@ -146,7 +140,7 @@ test "a random plan is as it was sketched" (recipe: Recipe) {
 
 test "a carelessly placed cell is refused just when it doesn't fit" (recipe: Recipe) {
   (sketch, faults) = sketches.careless(recipe) else return
-  text = complaint(sketch.text())
+  text = verdict(sketch.text())
   expect if faults.is_empty() {
     text == "accepted"
   } else {

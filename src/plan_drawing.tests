@@ -1,11 +1,8 @@
 import ./pieces
-import ./plan
 import ./ruler { Place, Position, footprint, place }
 import ./samples { star }
 import ./sketches { Recipe, Sketch }
-import ./wedge
-
-fn vault_of(text: Str) -> Vault { vault.raise(plan.repeat(wedge.parse(text))) }
+import ./stages { vault_of }
 
 fn drawn(text: Str) -> Text { draw(vault_of(text)).body.into_text() }
 

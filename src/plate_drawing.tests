@@ -1,9 +1,10 @@
-import ./boards { Model, is_inside, vault_of }
+import ./boards { Model, is_inside }
 import ./printouts { Label, Millimeters, Printout }
 import ./ruler { Position }
 import ./samples { pendant }
 import ./scale { Scale }
 import ./sketches { Recipe }
+import ./stages { vault_of }
 import ./wedge { Tenths }
 
 // A plate as it was drawn, and what it should show. `center` is where the plan's center should be.

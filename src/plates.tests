@@ -1,6 +1,7 @@
-import ./boards { Model, vault_of }
+import ./boards { Model }
 import ./samples { pendant }
 import ./sketches { Recipe }
+import ./stages { vault_of }
 
 const tiny = Scale { edge: 25, tier: 10 }
 

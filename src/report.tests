@@ -1,12 +1,10 @@
 import random
 import ./pieces
-import ./plan
 import ./plate_drawing
 import ./scale { Scale }
 import ./sketches { Recipe, Sketch }
+import ./stages { vault_of }
 import ./wedge { Tenths }
-
-fn vault_of(text: Str) -> Vault { vault.raise(plan.repeat(wedge.parse(text))) }
 
 test "the printed heights suit the sketch, and have the model's ranges" (recipe: Recipe) {
   sketch = each(sketches.solvable(recipe), sketches.pinned(recipe)) else return

@@ -1,7 +1,8 @@
 import ./samples { grid, star }
 import ./sketches { Recipe }
+import ./stages { plan_of }
 
-fn scale_of(text: Str) -> Scale? { of(plan.repeat(wedge.parse(text))) }
+fn scale_of(text: Str) -> Scale? { of(plan_of(text)) }
 
 expect scale_of(star) is none
 expect scale_of("{star}size edge 30 tier 12.5") == Scale { edge: 300, tier: 125 }

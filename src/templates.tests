@@ -1,7 +1,8 @@
-import ./boards { Model, vault_of }
+import ./boards { Model }
 import ./printouts { Label, Millimeters, Printout }
 import ./samples { star }
 import ./sketches { Recipe }
+import ./stages { vault_of }
 import ./wedge { Tenths }
 import ./ruler
 

@@ -1,8 +1,7 @@
 import ./ruler { footprint, place }
 import ./samples { grid, star }
 import ./sketches
-
-fn vault_of(text: Str) -> Vault { raise(plan.repeat(wedge.parse(text))) }
+import ./stages { vault_of }
 
 // The elevation of each named point, in the order that they were given.
 fn elevations(vault: Vault) -> List<Elevation> {

@@ -3,9 +3,8 @@ import ./lattice { Point }
 import ./ruler { Position }
 import ./samples { grid, star }
 import ./sketches { Recipe }
+import ./stages { plan_of, vault_of }
 import ./wedge { Tenths }
-
-fn vault_of(text: Str) -> Vault { vault.raise(plan.repeat(wedge.parse(text))) }
 
 // How many times `ray` the eye is from the triangle, if it's in the way.
 fn distance_to(triangle: [Spot; 3], eye: Spot, ray: Spot) -> F64? {
@@ -89,7 +88,7 @@ const dome: [u8] = embed "../examples/dome.wedge"
 
 // Writes out the whole dome with no symmetry, but for the cells whose middles are cut away.
 fn dome_without(is_cut: fn(Position) -> Bool) -> Vault {
-  whole = plan.repeat(wedge.parse(dome.utf8_lossy()))
+  whole = plan_of(dome.utf8_lossy())
   var text = "symmetry 1\n", names = List<Text>()
   for i, vertex in whole.vertices {
     names.push(if vertex.at == lattice.origin { "O" } else { "P{i}" })

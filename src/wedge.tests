@@ -1,3 +1,5 @@
+import ./stages { verdict }
+
 // Five lines, so that a sixth can try something.
 const start = """
   symmetry 8  # A comment.
@@ -7,11 +9,6 @@ const start = """
   rhombus O A C B
 
   """
-
-fn complaint(text: Str) -> Text {
-  _ = parse(text) catch refusal { return refusal.message }
-  "accepted"
-}
 
 test "a wedge has its symmetry, points, cells and marks" {
   wedge = parse("\u{feff}{start}\r\nmirror WSW\r\nrise C A O\n\tlevel B C")
@@ -60,7 +57,7 @@ test "a mistake is refused with its line" {
     ("level O C", "O and C aren't one edge apart"),
     ("rise A A", "A and A aren't one edge apart"),
   )
-  expect complaint("{start}{line}") == "line 6: {message}"
+  expect verdict("{start}{line}") == "line 6: {message}"
 }
 
 test "a height is read with its line and its point" {
@@ -72,14 +69,14 @@ test "a height is read with its line and its point" {
 }
 
 test "a height takes one point from an earlier line, and one number" {
-  expect complaint("{start}height {each("", "O", "4", "O A 4", "O = 4", "O - 4", "O 4 tiers")}")
+  expect verdict("{start}height {each("", "O", "4", "O A 4", "O = 4", "O - 4", "O 4 tiers")}")
     == `line 6: write a height like "height O 4"`
-  expect complaint("{start}height D 1\npoint D = O N") == "line 6: no earlier line gives a point D"
+  expect verdict("{start}height D 1\npoint D = O N") == "line 6: no earlier line gives a point D"
 }
 
 test "a height's number is plain digits, with an optional minus sign" {
   bad = each("+4", "4.0", "1.5", "4.", "-", "--4", "4-", "1e1", "0x4", "1_0", "four", "−4", "٤")
-  expect complaint("{start}height O {bad}")
+  expect verdict("{start}height O {bad}")
     == "line 6: \"{bad}\" isn't a whole number of tiers, such as 4 or -1"
 }
 
@@ -100,7 +97,7 @@ test "a size in any other form is refused" {
     "edge 30 height 40",
     "edge 30 tier 40 mm",
   )
-  expect complaint("{start}size {words}")
+  expect verdict("{start}size {words}")
     == `line 6: write a size like "size edge 30 tier 40" or "size span 400 tier 40"`
 }
 
@@ -123,13 +120,13 @@ test "a size's numbers are plain, in range, and have one decimal at most" {
     "30.x",
   )
   words = each("edge {bad} tier 40", "span {bad} tier 40", "edge 30 tier {bad}")
-  expect complaint("{start}size {words}")
+  expect verdict("{start}size {words}")
     == "line 6: \"{bad}\" isn't a number from 1 to 10000, with one decimal at most"
 }
 
-expect complaint("") == "add a line such as \"symmetry 8\""
-expect complaint("symmetry 4") == "there is no square or rhombus"
-expect complaint("symmetry 6") == "line 1: the symmetry has to be 1, 2, 4 or 8"
-expect complaint("mirror E\nmirror N") == "line 2: the mirror is already given"
-expect complaint("center O O\ncenter O O") == "line 2: the center is already given"
-expect complaint("size edge 3 tier 4\nsize edge 3 tier 4") == "line 2: the size is already given"
+expect verdict("") == "add a line such as \"symmetry 8\""
+expect verdict("symmetry 4") == "there is no square or rhombus"
+expect verdict("symmetry 6") == "line 1: the symmetry has to be 1, 2, 4 or 8"
+expect verdict("mirror E\nmirror N") == "line 2: the mirror is already given"
+expect verdict("center O O\ncenter O O") == "line 2: the center is already given"
+expect verdict("size edge 3 tier 4\nsize edge 3 tier 4") == "line 2: the size is already given"
