@@ -1,8 +1,7 @@
 // These tests run the real main on a simulated machine.
 import server/scenarios { CommandResult, main_host, read_file, run_command, write_file }
 import ./printouts { Printout }
-import ./reports { dome_report, room_report }
-import ./samples { grid, pendant, skylight, star }
+import ./samples { dome, dome_report, grid, pendant, room, room_report, skylight, star }
 
 fn with_wedge(text: Str, scene: fn()) {
   scenarios.run(main, autostart: false, files: [("in", text)], scene)
@@ -122,14 +121,9 @@ fn expect_plates(text: Str, size: Str, plates: Str) {
   })
 }
 
-const dome: [u8] = embed "../examples/dome.wedge"
-const room: [u8] = embed "../examples/room.wedge"
-
 test "the dome and the room have their usual reports" with scenarios {
   (example, stdout) = each((dome, dome_report), (room, room_report))
-  with_wedge(example.utf8_lossy(), () => {
-    expect run_command("in out") == CommandResult { stdout }
-  })
+  with_wedge(example, () => { expect run_command("in out") == CommandResult { stdout } })
 }
 
 test "a size adds the plates to the report" with scenarios {
@@ -155,7 +149,7 @@ test "the dome's plates are reported for a span" with scenarios {
         1   25.5  1140.3      0
         0    0.0  1548.8      0
     """
-  expect_plates(dome.utf8_lossy(), "size span 400 tier 25.5", plates)
+  expect_plates(dome, "size span 400 tier 25.5", plates)
 }
 
 test "the room's plates are reported for a span" with scenarios {
@@ -169,7 +163,7 @@ test "the room's plates are reported for a span" with scenarios {
         1   28.0  1439.2      0
         0    0.0  1439.2      0
     """
-  expect_plates(room.utf8_lossy(), "size span 300 tier 28", plates)
+  expect_plates(room, "size span 300 tier 28", plates)
 }
 
 test "a hanging center has a plate below 0, and a loose piece" with scenarios {
@@ -339,7 +333,7 @@ test "a run that's killed or loses power leaves nothing new beside earlier work"
 }
 
 test "the dome's templates go on as many sheets of paper as they need" with scenarios {
-  with_wedge("{dome.utf8_lossy()}size edge 50 tier 40", () => {
+  with_wedge("{dome}size edge 50 tier 40", () => {
     expect run_command("in out").exit_code == 0 and read_file("out/templates3.svg") is none
     for i, name in ["templates.svg", "templates2.svg"] {
       page = Printout(read_file("out/{name}") else panic("it was saved"))
@@ -516,7 +510,7 @@ test "a bad height is refused with its line, and nothing is saved" with scenario
 }
 
 test "the dome fits in four tiers if its center is given that height" with scenarios {
-  with_wedge("{dome.utf8_lossy()}height O 4", () => {
+  with_wedge("{dome}height O 4", () => {
     stdout = run_command("in out").stdout
     expect stdout.starts_with("224 cells in 4 tiers\n")
     expect stdout.contains("above L2\nO   4  fixed\nA   3  fixed\n")
@@ -548,7 +542,7 @@ const dome_plates = """
   """
 
 test "writing out a copy of one of the dome's cells only adds its point" with scenarios {
-  with_wedge("{dome.utf8_lossy()}{usual_size}point G3 = B N\nsquare B D G G3", () => {
+  with_wedge("{dome}{usual_size}point G3 = B N\nsquare B D G G3", () => {
     stdout = "{dome_report}G3  5  chosen freely, from 0 to 7\n{dome_plates}"
     expect run_command("in out") == CommandResult { stdout }
   })
@@ -556,7 +550,7 @@ test "writing out a copy of one of the dome's cells only adds its point" with sc
 
 test "writing out a copy of one of the room's cells only adds its points" with scenarios {
   lines = "point H3 = F2 NW\npoint L3 = H3 N\npoint K3 = F2 N\nrhombus F2 H3 L3 K3"
-  with_wedge("{room.utf8_lossy()}{usual_size}{lines}", () => {
+  with_wedge("{room}{usual_size}{lines}", () => {
     ending = """
       H3  1  chosen freely, from -1 to 3
       L3  1  chosen freely, from -1 to 2
@@ -577,7 +571,7 @@ test "writing out a copy of one of the room's cells only adds its points" with s
 }
 
 test "the room doesn't hang below its rim when it needn't" with scenarios {
-  with_wedge("{room.utf8_lossy()}{usual_size}rise K2 P2\nheight O 4", () => {
+  with_wedge("{room}{usual_size}rise K2 P2\nheight O 4", () => {
     stdout = run_command("in out").stdout
     expect stdout.starts_with("156 cells in 4 tiers\n") and stdout.contains("\n    4  160.0 ")
     expect stdout.contains("\nK2  0  chosen freely") and stdout.contains("\nL2  0  chosen freely")
@@ -838,7 +832,7 @@ test "the dome keeps its parts if its center is given the height that it had" wi
     L2  0  fixed
 
     """
-  with_wedge("{dome.utf8_lossy()}{usual_size}height O 6", () => {
+  with_wedge("{dome}{usual_size}height O 6", () => {
     stdout = "{dome_report_with(heights)}{dome_plates}"
     expect run_command("in out") == CommandResult { stdout }
   })
@@ -880,7 +874,7 @@ test "the dome keeps its parts if two points are given the heights that they had
     L2  0  fixed
 
     """
-  with_wedge("{dome.utf8_lossy()}height O 6\nheight G 4", () => {
+  with_wedge("{dome}height O 6\nheight G 4", () => {
     expect run_command("in out") == CommandResult { stdout: dome_report_with(heights) }
   })
 }

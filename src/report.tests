@@ -1,6 +1,7 @@
 import random
 import ./pieces
 import ./plate_drawing
+import ./samples { dome, room }
 import ./scale { Scale }
 import ./sketches { Recipe, Sketch }
 import ./stages { vault_of }
@@ -125,11 +126,8 @@ test "height lines that agree with a vault change no height, part or plate" (rec
   expect_agreeing_heights_change_nothing(sketch.text(), recipe.seed)
 }
 
-const dome: [u8] = embed "../examples/dome.wedge"
-const room: [u8] = embed "../examples/room.wedge"
-
 // These leave far more choice than the sketches do. The last has points that have to be lifted.
 test "height lines that agree with a large vault change nothing either" (seed: u32) {
   (example, ending) = each((dome, ""), (room, ""), (room, "rise A2 F2 M2"))
-  expect_agreeing_heights_change_nothing("{example.utf8_lossy()}{ending}", seed)
+  expect_agreeing_heights_change_nothing("{example}{ending}", seed)
 }

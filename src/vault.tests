@@ -1,5 +1,5 @@
 import ./ruler { footprint, place }
-import ./samples { grid, star }
+import ./samples { grid, room, star }
 import ./sketches
 import ./stages { vault_of }
 
@@ -158,14 +158,12 @@ fn mirror_code(code: Str) -> Text {
   if code.starts_with("C45") { code.replace("C45", "C135") } else { code.replace("C135", "C45") }
 }
 
-const room: [u8] = embed "../examples/room.wedge"
-
 // Marks edges of a real plan at random, and leaves out each marking that's refused. The result is
 // judged by positions and heights alone, so this covers the repeating and the headings too.
 test "every copy of a marking holds, and no other side drops toward the center" (
   picks: [(u8, u8, Bool); 8],
 ) {
-  var text = room.utf8_lossy()
+  var text: Text = room
   given = wedge.parse(text)
   for (cell, side, is_rising) in picks {
     corners = given.cells[Int(cell) % given.cells.size].corners

@@ -1,7 +1,7 @@
 import math { pi }
 import ./lattice { Point }
 import ./ruler { Position }
-import ./samples { grid, star }
+import ./samples { dome, grid, star }
 import ./sketches { Recipe }
 import ./stages { plan_of, vault_of }
 import ./wedge { Tenths }
@@ -84,11 +84,9 @@ test "the whole star isn't turned, and a slice of it is" {
   expect facing_turn(vault_of("{star.replace("symmetry 8", "symmetry 1")}mirror E").plan) == 6
 }
 
-const dome: [u8] = embed "../examples/dome.wedge"
-
 // Writes out the whole dome with no symmetry, but for the cells whose middles are cut away.
 fn dome_without(is_cut: fn(Position) -> Bool) -> Vault {
-  whole = plan_of(dome.utf8_lossy())
+  whole = plan_of(dome)
   var text = "symmetry 1\n", names = List<Text>()
   for i, vertex in whole.vertices {
     names.push(if vertex.at == lattice.origin { "O" } else { "P{i}" })

@@ -1,109 +1,0 @@
-// What the command prints for the two large examples. A maker may have cut parts from these.
-
-pub const dome_report = """
-  224 cells in 6 tiers
-
-  Parts by tier
-  tier  N45  N90  N135  B45  B90  B135  HN45  HN90  HB45  HB90  all
-     6    8    -     -    -    -     -     -     -     -     -    8
-     5    -    -     8    -    8     -     -     -     -     -   16
-     4    -    -     -    -   16     -    24     8     -     -   48
-     3   16   16     -    -    -     -     -     -    24     8   64
-     2    -    -     -    8    -    16    32    16     -     -   72
-     1   24   24     -    -    -     -     -     -    32    16   96
-   all   48   40     8    8   24    16    56    24    56    24  304
-
-  N   niche: a hood that closes at one high corner
-  B   bracket: a fan that spreads from one low corner
-  HN  half niche: a niche cut off at the cell's diagonal
-  HB  half bracket: a bracket cut off at the cell's diagonal
-
-  Heights, in tiers above L2
-  O   6  chosen freely, from 1 to 8
-  A   5  chosen freely, from 0 to 7
-  B   5  chosen freely, from 0 to 7
-  C   5  chosen freely, from 0 to 7
-  D   5  chosen freely, from 0 to 7
-  F   4  chosen freely, from 0 to 6
-  G   4  chosen freely, from 0 to 6
-  H   4  chosen freely, from 0 to 5
-  J   4  chosen freely, from 0 to 5
-  K   3  chosen freely, from 0 to 4
-  L   3  chosen freely, from 0 to 4
-  M   3  chosen freely, from 0 to 4
-  P   3  chosen freely, from 0 to 4
-  Q   2  chosen freely, from 0 to 3
-  R   2  chosen freely, from 0 to 3
-  T   2  chosen freely, from 0 to 3
-  U   2  chosen freely, from 0 to 2
-  V   2  chosen freely, from 0 to 2
-  X   2  chosen freely, from 0 to 2
-  Y   1  chosen freely, from 0 to 2
-  Z   1  chosen freely, from 0 to 1
-  A2  1  chosen freely, from 0 to 1
-  B2  0  chosen freely, from 0 to 1
-  C2  1  chosen freely, from 0 to 1
-  D2  0  fixed
-  F2  0  fixed
-  G2  0  fixed
-  H2  0  fixed
-  J2  0  fixed
-  K2  0  fixed
-  L2  0  fixed
-
-  """
-
-pub const room_report = """
-  156 cells in 5 tiers
-
-  Parts by tier
-  tier  N45  N90  B45  B90  B135  P90  all
-     5    8    -    -    -     -    -    8
-     4    -   16    -    -     8    8   32
-     3   16   16   24    8     -    -   64
-     2   16    8    8    -    16    -   48
-     1    -    -    -    4     -    -    4
-   all   40   40   32   12    24    8  156
-
-  N  niche: a hood that closes at one high corner
-  B  bracket: a fan that spreads from one low corner
-  P  panel: a flat ceiling
-
-  Heights, in tiers above R2
-  O   5  chosen freely, from 1 to 9
-  A   4  chosen freely, from 0 to 8
-  B   4  chosen freely, from 0 to 8
-  C   4  chosen freely, from 0 to 8
-  D   4  chosen freely, from 0 to 8
-  F   4  chosen freely, from 0 to 8
-  G   4  chosen freely, from -1 to 8
-  H   4  chosen freely, from 0 to 7
-  J   3  chosen freely, from -1 to 7
-  K   3  chosen freely, from -1 to 7
-  L   3  chosen freely, from 0 to 6
-  M   3  chosen freely, from -1 to 6
-  P   3  chosen freely, from -1 to 6
-  Q   3  chosen freely, from -1 to 6
-  R   3  chosen freely, from -1 to 6
-  T   3  chosen freely, from 0 to 5
-  U   3  chosen freely, from 0 to 5
-  V   2  chosen freely, from -1 to 5
-  X   2  chosen freely, from -2 to 6
-  Y   2  chosen freely, from 0 to 4
-  Z   2  chosen freely, from -1 to 5
-  A2  2  chosen freely, from 0 to 4
-  B2  2  chosen freely, from -1 to 4
-  C2  2  chosen freely, from -1 to 4
-  D2  2  chosen freely, from -2 to 5
-  F2  2  chosen freely, from 0 to 3
-  G2  1  chosen freely, from -2 to 4
-  H2  1  chosen freely, from -1 to 3
-  J2  1  chosen freely, from -1 to 3
-  K2  1  chosen freely, from 0 to 2
-  L2  1  chosen freely, from -1 to 2
-  M2  1  chosen freely, from 0 to 2
-  P2  1  chosen freely, from 0 to 1
-  Q2  1  chosen freely, from 0 to 1
-  R2  0  fixed
-
-  """
