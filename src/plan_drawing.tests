@@ -3,13 +3,9 @@ import ./ruler { Place, Position, footprint, place }
 import ./samples { star }
 import ./sketches { Recipe, Sketch }
 import ./stages { vault_of }
+import ./svg_reader { Element, group }
 
 fn drawn(text: Str) -> Text { draw(vault_of(text)).body.into_text() }
-
-fn group(svg: Str, id: Str) -> Str {
-  rest = svg.cut_text("id=\"{id}\"").1 else panic("there is no such group")
-  rest.cut_text("</g>").0
-}
 
 // How often some text appears in the group with this id.
 fn count(svg: Str, id: Str, text: Str) -> Int { group(svg, id).count(text) }
@@ -42,7 +38,7 @@ test "north is at the top, and an arrow points uphill" {
 }
 
 // An element of the drawing, with its pixels turned back into positions in the plan.
-data Shape { at: List<Position>, fill: Text, text: Text }
+data Shape { at: List<Position>, element: Element }
 
 // A sketch's drawing, and what it should show. `center` is where the plan's center is on the page.
 data Page {
@@ -80,24 +76,10 @@ fn Page.new(sketch: Sketch) -> Page {
   }
 }
 
-fn attribute(element: Str, name: Str) -> Str? {
-  rest = try element.cut('>').0.cut_text(" {name}='").1
-  rest.cut('\'').0
-}
-
 fn Page.shapes(self, id: Str, tag: Str) -> List<Shape> {
-  group(@svg, id).split_text("<{tag}").list()[1..].map(element => {
-    pair = ["x", "y", "cx", "cy"].filter_map(name => attribute(element, name)).join(",")
-    at = (attribute(element, "points") else pair).words().map(word => {
-      [x, y] = word.split(',').filter_map(digits => digits.to_float()) else panic("not a point")
-      vec2(x - @center.x, @center.y - y).scale(1 / @scale)
-    })
-
-    Shape {
-      at,
-      fill: attribute(element, "fill") else "",
-      text: element.cut('<').0.cut('>').1 else "",
-    }
+  svg_reader.elements(@svg, id, tag).map(element => {
+    at = element.points().map(pixel => vec2(pixel.x - @center.x, @center.y - pixel.y))
+    Shape { at: at.map(offset => offset.scale(1 / @scale)), element }
   })
 }
 
@@ -117,7 +99,7 @@ fn Page.footprints(self, id: Str, tag: Str) -> List<List<Place>> {
 }
 
 fn Page.texts_near(self, labels: [Shape], at: Position, pixels: F64 = 5) -> List<Text> {
-  labels.filter(label => @is_within(pixels, label.at[0], at)).map(label => label.text)
+  labels.filter(label => @is_within(pixels, label.at[0], at)).map(label => label.element.text)
 }
 
 fn middle_of(corners: [Position]) -> Position {
@@ -142,9 +124,9 @@ test "each height and name sits on its own vertex, as fixed or as free" (recipe:
   }
 
   names = page.shapes("names", "text")
-  expect names.map(label => label.text) == page.elevations.keys()
+  expect names.map(label => label.element.text) == page.elevations.keys()
   for label in names {
-    expect page.is_within(16, label.at[0], sketch.points[label.text])
+    expect page.is_within(16, label.at[0], sketch.points[label.element.text])
   }
 }
 
@@ -152,7 +134,9 @@ test "each part is drawn over its own cell, with its code and its tier's color" 
   sketch = sketches.solvable(recipe) else return
   page = Page(sketch)
   expected = pieces.of_plan(sketch, page.heights)
-  painted = page.shapes("parts", "polygon").map(shape => (page.footprint(shape), shape.fill))
+  painted = page.shapes("parts", "polygon")
+    .map(shape => { (page.footprint(shape), "{shape.element.attribute("fill")}") })
+
   expect painted.sorted()
     == expected
       .map(piece => {
