@@ -1,5 +1,5 @@
 // Reads the explanation of a contradiction back from its text.
-import ./ruler { footprint }
+import ./ruler { shape_key }
 import ./sketches { Sketch, WrittenMark }
 
 // One line of an explanation says that going from one point to another climbs at least this much.
@@ -19,8 +19,8 @@ pub fn read_reason(text: Str, sketch: Sketch) -> Reason {
   if words is [from, "to", to, ..] {
     (start, end) = (sketch.points[from], sketch.points[to])
     cell = sketch.cells.first_where(cell => cell.line == line) else panic("no cell: {text}")
-    expect ruler.sides(sketch.outline(cell)).any(side => footprint(side) == footprint([start, end]))
-    expect not sketch.marked_sides().has(footprint([start, end]))
+    expect ruler.sides(sketch.outline(cell)).any(side => shape_key(side) == shape_key([start, end]))
+    expect not sketch.marked_sides().has(shape_key([start, end]))
 
     is_inward = end.length() < start.length() - 1e-9
     expect words[3..].join(" ")

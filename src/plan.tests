@@ -1,4 +1,4 @@
-import ./ruler { Place, footprint, place }
+import ./ruler { Place, place, shape_key }
 import ./samples { grid, star }
 import ./sketches { Recipe, Sketch }
 import ./stages { plan_of, verdict }
@@ -67,7 +67,7 @@ test "a marking has to be on an edge" {
 fn expect_as_sketched(sketch: Sketch) {
   plan = plan_of(sketch.text())
   positions = plan.vertices.map(vertex => vertex.at.position())
-  expect footprint(positions) == sketch.corners().keys().sorted()
+  expect shape_key(positions) == sketch.corners().keys().sorted()
   for i, vertex in plan.vertices {
     orbit = plan.vertices.filter(other => other.orbit == vertex.orbit)
     expect Set.of(orbit.map(other => place(other.at.position())))
@@ -75,13 +75,13 @@ fn expect_as_sketched(sketch: Sketch) {
   }
 
   outlines = plan.cells.map(cell => cell.corners.map(corner => positions[corner]))
-  expect outlines.map(outline => footprint(outline)).sorted() == sketch.tiles.keys().sorted()
+  expect outlines.map(outline => shape_key(outline)).sorted() == sketch.tiles.keys().sorted()
   originals = sketch.cells
     .filter(cell => not sketch.is_repeat(cell))
-    .map(cell => footprint(sketch.outline(cell)))
+    .map(cell => shape_key(sketch.outline(cell)))
   for i, cell in plan.cells {
     expect ruler.degrees_at(outlines[i], 0) == 45 * plan.first_angle(cell)
-    expect cell.is_original() == originals.has(footprint(outlines[i]))
+    expect cell.is_original() == originals.has(shape_key(outlines[i]))
   }
 
   var climbs = Set<(Place, Place, Int)>(), unmarked = List<List<Place>>()
@@ -94,7 +94,7 @@ fn expect_as_sketched(sketch: Sketch) {
       climb = if slope is :rising { 1 } else { 0 }
       climbs.extend([(place(from), place(to), climb), (place(to), place(from), -climb)])
     } else {
-      unmarked.push(footprint([from, to]))
+      unmarked.push(shape_key([from, to]))
     }
   }
 

@@ -1,5 +1,5 @@
-import ./pieces
-import ./ruler { Place, Position, footprint, place }
+import ./model_parts
+import ./ruler { Place, Position, place, shape_key }
 import ./samples { star }
 import ./sketches { Recipe, Sketch }
 import ./stages { vault_of }
@@ -68,7 +68,7 @@ fn Page.new(sketch: Sketch) -> Page {
     center: vec2(padding - scale * bounds.low.x, padding + scale * bounds.high.y),
     scale,
     corners,
-    heights: pieces.spread(
+    heights: model_parts.spread(
       sketch,
       Map.of_pairs(elevations.map((name, found) => (name, Int(found.height)))),
     ),
@@ -88,14 +88,14 @@ fn Page.is_within(self, pixels: F64, a: Position, b: Position) -> Bool {
 }
 
 // The vertices that a shape is drawn through.
-fn Page.footprint(self, shape: Shape) -> List<Place> {
-  footprint(shape.at.map(at => {
+fn Page.key_of(self, shape: Shape) -> List<Place> {
+  shape_key(shape.at.map(at => {
     @corners.first_where(corner => @is_within(0.1, at, corner)) else panic("no vertex is there")
   }))
 }
 
-fn Page.footprints(self, id: Str, tag: Str) -> List<List<Place>> {
-  @shapes(id, tag).map(shape => @footprint(shape)).sorted()
+fn Page.keys_in(self, id: Str, tag: Str) -> List<List<Place>> {
+  @shapes(id, tag).map(shape => @key_of(shape)).sorted()
 }
 
 fn Page.texts_near(self, labels: [Shape], at: Position, pixels: F64 = 5) -> List<Text> {
@@ -116,11 +116,11 @@ test "each height and name sits on its own vertex, as fixed or as free" (recipe:
       if elevation.is_free() != is_free { continue }
       for image in sketch.copies([sketch.points[name]]) {
         expect page.texts_near(labels, image[0]) == ["{elevation.height}"]
-        dots.add(footprint(image))
+        dots.add(shape_key(image))
       }
     }
 
-    expect page.footprints(id, "circle") == dots.keys().sorted() and labels.size == dots.size
+    expect page.keys_in(id, "circle") == dots.keys().sorted() and labels.size == dots.size
   }
 
   names = page.shapes("names", "text")
@@ -133,14 +133,14 @@ test "each height and name sits on its own vertex, as fixed or as free" (recipe:
 test "each part is drawn over its own cell, with its code and its tier's color" (recipe: Recipe) {
   sketch = sketches.solvable(recipe) else return
   page = Page(sketch)
-  expected = pieces.of_plan(sketch, page.heights)
+  expected = model_parts.of_plan(sketch, page.heights)
   painted = page.shapes("parts", "polygon")
-    .map(shape => { (page.footprint(shape), "{shape.element.attribute("fill")}") })
+    .map(shape => { (page.key_of(shape), "{shape.element.attribute("fill")}") })
 
   expect painted.sorted()
     == expected
-      .map(piece => {
-        (footprint(piece.outline), sheet.hex(sheet.tier_color(piece.tier)))
+      .map(part => {
+        (shape_key(part.outline), sheet.hex(sheet.tier_color(part.tier)))
       })
       .sorted()
 
@@ -151,28 +151,27 @@ test "each part is drawn over its own cell, with its code and its tier's color" 
 
   codes = page.shapes("codes", "text")
   expect codes.size == expected.size
-  for piece in expected {
-    expect page.texts_near(codes, middle_of(piece.outline)) == [piece.code]
+  for part in expected {
+    expect page.texts_near(codes, middle_of(part.outline)) == [part.code]
   }
 
-  written = Set.of(sketch.cells.map(cell => footprint(sketch.outline(cell))))
-  expect page.footprints("wedge", "polygon") == written.keys().sorted()
+  written = Set.of(sketch.cells.map(cell => shape_key(sketch.outline(cell))))
+  expect page.keys_in("wedge", "polygon") == written.keys().sorted()
 }
 
 test "each edge is thick if it was marked, and has an uphill arrow if it climbs" (recipe: Recipe) {
   sketch = sketches.solvable(recipe) else return
   page = Page(sketch)
   marked = sketch.marked_sides()
-  expect page.footprints("marked", "polyline") == marked.keys().sorted()
-  expect page.footprints("unmarked", "polyline")
-    == sketch.sides().difference(marked).keys().sorted()
+  expect page.keys_in("marked", "polyline") == marked.keys().sorted()
+  expect page.keys_in("unmarked", "polyline") == sketch.sides().difference(marked).keys().sorted()
 
   arrows = page.shapes("arrows", "polygon")
   var rising = Set<List<Place>>()
   for [from, to] in sketch.tiles.values().flat_map(tile => ruler.sides(tile)) {
     climb = page.heights[place(to)] - page.heights[place(from)]
     if climb == 0 { continue }
-    rising.add(footprint([from, to]))
+    rising.add(shape_key([from, to]))
     [arrow] = arrows.filter(arrow => page.is_within(3, middle_of(arrow.at), from.mix(to, 0.5)))
       else panic("a rising edge has one arrow")
     tip = (arrow.at[0] - middle_of(arrow.at[1..])).normalize_or_zero()

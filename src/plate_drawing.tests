@@ -33,8 +33,8 @@ fn have_same_corners(a: [Millimeters], b: [Millimeters]) -> Bool {
   a.size == b.size and a.all(p => b.any(q => is_at(p, q))) and b.all(q => a.any(p => is_at(p, q)))
 }
 
-fn Drawn.is_on(self, label: Label, piece: Int) -> Bool {
-  label.box.all(corner => is_inside(corner, [@real(@model.pieces[piece].outline)]))
+fn Drawn.is_on(self, label: Label, part: Int) -> Bool {
+  label.box.all(corner => is_inside(corner, [@real(@model.parts[part].outline)]))
 }
 
 test "the cuts run just where wood meets hole, once each, and then around the board" (
@@ -63,7 +63,7 @@ test "a footprint is wood from its own tier up, and hole below" (recipe: Recipe,
     paths = drawn.printout.closed_paths("cuts")
     for rim in drawn.model.rims {
       spots = drawn.real([0.01, -0.01].map(mm => boards.beside(rim.ends, mm / drawn.edge)))
-      expect is_inside(spots[0], paths) == (drawn.model.pieces[rim.piece].tier <= drawn.plate)
+      expect is_inside(spots[0], paths) == (drawn.model.parts[rim.part].tier <= drawn.plate)
       if rim.across is none { expect is_inside(spots[1], paths) != rim.faces_opening }
     }
   }
@@ -77,7 +77,7 @@ test "each loose piece has a cut of its own, and no cut touches itself" (recipe:
   for drawn in draw_all(recipe, 300) {
     paths = drawn.printout.closed_paths("cuts")
     expect paths.count(path => runs_counterclockwise(path)) == drawn.model.loose(drawn.plate).size
-    for path in paths { expect Set.of(ruler.footprint(path)).size == path.size }
+    for path in paths { expect Set.of(ruler.shape_key(path)).size == path.size }
   }
 }
 
@@ -88,13 +88,13 @@ test "each part is outlined and coded on its own tier's plate, and no other" (
   for drawn in draw_all(recipe, edge) {
     shapes = drawn.printout.shapes("marks", "polygon")
     codes = drawn.printout.labels("labels")[2..].filter(label => label.text != "{drawn.plate}")
-    count = drawn.model.pieces.count(piece => piece.tier == drawn.plate)
+    count = drawn.model.parts.count(part => part.tier == drawn.plate)
     expect shapes.size == count and codes.size == count
     expect shapes.all(shape => runs_counterclockwise(shape))
-    for index, piece in drawn.model.pieces {
-      if piece.tier != drawn.plate { continue }
-      expect shapes.any(shape => have_same_corners(shape, drawn.real(piece.outline)))
-      expect codes.filter(code => drawn.is_on(code, index)).map(code => code.text) == [piece.code]
+    for index, part in drawn.model.parts {
+      if part.tier != drawn.plate { continue }
+      expect shapes.any(shape => have_same_corners(shape, drawn.real(part.outline)))
+      expect codes.filter(code => drawn.is_on(code, index)).map(code => code.text) == [part.code]
     }
   }
 }
@@ -108,7 +108,7 @@ test "each loose piece is numbered, and no lettering runs into another" (
     numbers = labels.filter(label => label.text == "{drawn.plate}")
     expect numbers.size == loose.size
     for group in loose {
-      expect numbers.any(label => group.any(piece => drawn.is_on(label, piece)))
+      expect numbers.any(label => group.any(part => drawn.is_on(label, part)))
     }
 
     for i, label in labels {

@@ -1,5 +1,5 @@
 import random
-import ./pieces
+import ./model_parts
 import ./plate_drawing
 import ./samples { dome, room }
 import ./scale { Scale }
@@ -52,20 +52,20 @@ test "the printed counts are of the parts that the printed heights call for" (re
       .map(text => "{text}")
     else panic("a report has four sections")
   by_name = Map.of(rows_in(heights), row => (row[0], row[1].to_int() else panic("it's a height")))
-  expected = pieces.of_plan(sketch, pieces.spread(sketch, by_name))
+  expected = model_parts.of_plan(sketch, model_parts.spread(sketch, by_name))
 
-  tiers = Set.of(expected.map(piece => piece.tier)).keys().sorted().reversed()
+  tiers = Set.of(expected.map(part => part.tier)).keys().sorted().reversed()
   expect first_line.words().filter_map(word => word.to_int())[..2]
     == [sketch.tiles.size, tiers.size]
 
   rows = rows_in(counts)
-  codes = Set.of(expected.map(piece => piece.code)).keys()
+  codes = Set.of(expected.map(part => part.code)).keys()
   expect rows[0][1..].sorted() == codes.sorted() + ["all"]
   expect rows[1..].map(row => row[0]) == tiers.map(tier => "{tier}") + ["all"]
   for row in rows[1..] {
-    in_row = expected.filter(piece => row[0] == "all" or row[0] == "{piece.tier}")
+    in_row = expected.filter(part => row[0] == "all" or row[0] == "{part.tier}")
     expect row[1..] == rows[0][1..].map(code => {
-      count = in_row.count(piece => code == "all" or code == piece.code)
+      count = in_row.count(part => code == "all" or code == part.code)
       if count == 0 { "-" } else { "{count}" }
     })
   }

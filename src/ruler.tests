@@ -12,7 +12,7 @@ pub fn place(at: Position) -> Place { (rounded(at.x), rounded(at.y)) }
 fn rounded(n: F64) -> Int { (n * 1e5).round().to_int() else panic("plans are small") }
 
 // This is the same for a cell or an edge, whichever way around it's given.
-pub fn footprint(corners: [Position]) -> List<Place> { corners.map(at => place(at)).sorted() }
+pub fn shape_key(corners: [Position]) -> List<Place> { corners.map(at => place(at)).sorted() }
 
 pub fn sides(corners: [Position]) -> List<[Position; 2]> {
   List.filled_by(corners.size, i => [corners[i], corners[(i + 1) % corners.size]])

@@ -3,7 +3,7 @@
 import math { pi }
 import random { Rng }
 import vectors { vec2 }
-import ./ruler { Place, Position, footprint, place }
+import ./ruler { Place, Position, place, shape_key }
 
 const compass = "E ENE NE NNE N NNW NW WNW W WSW SW SSW S SSE SE ESE"
 const no_limit = Int.max_value()
@@ -100,7 +100,7 @@ pub fn fully_marked(recipe: Recipe) -> Sketch? {
   for cell in copy sketch.cells {
     for i in 0..4 {
       var ends = [cell.names[i], cell.names[(i + 1) % 4]]
-      if sketch.marked_sides().has(footprint(ends.map(name => sketch.points[name]))) { continue }
+      if sketch.marked_sides().has(shape_key(ends.map(name => sketch.points[name]))) { continue }
       rng.shuffle(edit ends)
       sketch.mark(ends, min(rng.below(3), 1))
     }
@@ -201,8 +201,8 @@ pub fn Sketch.text_without_copies(self) -> Text {
 }
 
 pub fn Sketch.is_repeat(self, cell: WrittenCell) -> Bool {
-  images = @copies(@outline(cell)).map(image => footprint(image))
-  @cells.any(other => other.line < cell.line and images.has(footprint(@outline(other))))
+  images = @copies(@outline(cell)).map(image => shape_key(image))
+  @cells.any(other => other.line < cell.line and images.has(shape_key(@outline(other))))
 }
 
 // Every turn of these positions, and of their reflection.
@@ -235,7 +235,7 @@ pub fn Sketch.outermost(self) -> Text {
 pub fn Sketch.corners(self) -> Set<Place> { Set.of(@tiles.keys().flat_map(places => places)) }
 
 pub fn Sketch.sides(self) -> Set<List<Place>> {
-  Set.of(@tiles.values().flat_map(tile => ruler.sides(tile).map(side => footprint(side))))
+  Set.of(@tiles.values().flat_map(tile => ruler.sides(tile).map(side => shape_key(side))))
 }
 
 // Every copy of every marking: where it starts, where it ends and how far it climbs.
@@ -281,7 +281,7 @@ pub fn Sketch.climbs(self, only_marked: Bool = false) -> Climbs {
       if marked_climbs.has((place(from), place(to), climb)) { limit = min(limit, climb) }
     }
 
-    side = footprint([from, to])
+    side = shape_key([from, to])
     if only_marked or marked_sides.has(side) or not sides.has(side) { return limit }
     min(limit, if to.length() > from.length() + 1e-9 { 0 } else { 1 })
   }))
@@ -351,7 +351,7 @@ fn Sketch.write_copy(edit self, edit rng: Rng) {
   var choices = List<(Text, Int, Int)>()
   for name, at in @points {
     for (u, v) in cell_shapes() {
-      if @tiles.has(footprint(cell_at(at, u, v))) { choices.push((name, u, v)) }
+      if @tiles.has(shape_key(cell_at(at, u, v))) { choices.push((name, u, v)) }
     }
   }
 
@@ -382,7 +382,7 @@ fn Sketch.add_cell(edit self, start: Str, u: Int, v: Int, edit rng: Rng) {
 fn Sketch.tiles_with(self, cell: [Position]) -> Map<List<Place>, List<Position>> {
   var tiles = copy @tiles
   for image in @copies(cell) {
-    tiles[footprint(image)] = if ruler.degrees_at(image, 0) < 0 { image.reversed() } else { image }
+    tiles[shape_key(image)] = if ruler.degrees_at(image, 0) < 0 { image.reversed() } else { image }
   }
 
   tiles
@@ -390,7 +390,7 @@ fn Sketch.tiles_with(self, cell: [Position]) -> Map<List<Place>, List<Position>>
 
 // What would be wrong with adding the cell. The plan is symmetrical, so if it fits, its copies do.
 fn Sketch.faults_of(self, cell: [Position]) -> List<Fault> {
-  (tiles, own) = (@tiles_with(cell), footprint(cell))
+  (tiles, own) = (@tiles_with(cell), shape_key(cell))
   var faults = List<Fault>()
   for places, tile in tiles {
     if places == own { continue }
@@ -437,7 +437,7 @@ fn Sketch.mark_path(edit self, edit rng: Rng) {
   var path: List<Text> = [start]
   for i in 0..=rng.below(3) {
     onward = @points.keys().filter(name => {
-      not path.has(name) and sides.has(footprint([@points[path[i]], @points[name]]))
+      not path.has(name) and sides.has(shape_key([@points[path[i]], @points[name]]))
     })
 
     path.push(rng.choice(onward) else break)

@@ -37,7 +37,7 @@ test "each kind of part has its footprint, code and count, and a ring on its own
   shapes = pages.flat_map(page => page.footprints())
   captions = pages.flat_map(page => page.footprints().map(shape => page.caption_of(shape)))
   rings = pages.flat_map(page => page.rings("corners"))
-  by_code = Model(sketch).pieces.group_by(piece => piece.code)
+  by_code = Model(sketch).parts.group_by(part => part.code)
   expect shapes.size == by_code.size and rings == shapes.map(shape => shape[0])
   for code, same in by_code {
     shape = shapes[captions.find("{code} x {same.size}") else panic("{code} has no template")]

@@ -1,4 +1,4 @@
-import ./ruler { footprint, place }
+import ./ruler { place, shape_key }
 import ./samples { grid, room, star }
 import ./sketches
 import ./stages { vault_of }
@@ -139,15 +139,15 @@ test "copies have equal heights and matching parts, for every symmetry, mirror l
       }
     }
 
-    by_footprint = Map.of(vault.plan.cells, cell => {
-      (footprint(cell.corners.map(corner => positions[corner])), codes(vault, cell))
+    by_shape = Map.of(vault.plan.cells, cell => {
+      (shape_key(cell.corners.map(corner => positions[corner])), codes(vault, cell))
     })
 
     for cell in vault.plan.cells {
       own = codes(vault, cell)
       for image in sketch.copies(cell.corners.map(corner => positions[corner])) {
         is_mirrored = ruler.degrees_at(image, 0) < 0
-        expect by_footprint[footprint(image)]
+        expect by_shape[shape_key(image)]
           == if is_mirrored { own.map(code => mirror_code(code)) } else { own }
       }
     }
