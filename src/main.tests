@@ -1,14 +1,19 @@
-// These tests run the real main on a simulated machine.
+// These tests run the real main on a simulated machine. So do those in command/, which has a file
+// for each rule or group of rules.
 import server/scenarios { CommandResult, main_host, read_file, run_command, write_file }
 import ./printouts { Printout }
-import ./samples { dome, dome_report, grid, pendant, room, room_report, skylight, star }
+import ./samples {
+  dome, dome_report, grid, pendant, room, example_star, room_report, sized_star, skylight, star,
+  usual_size,
+}
 
-fn with_wedge(text: Str, scene: fn()) {
+// Puts the text in the file "in".
+pub fn with_wedge(text: Str, scene: fn()) {
   scenarios.run(main, autostart: false, files: [("in", text)], scene)
 }
 
 test "it prints the parts by tier, and which heights were free" with scenarios {
-  with_wedge("{star}rise F C\nlevel C A", () => {
+  with_wedge(example_star, () => {
     stdout = """
       16 cells in 2 tiers
 
@@ -81,37 +86,6 @@ test "a file or a command line that can't be read exits with 2" with scenarios {
   })
 }
 
-test "it saves the drawings, and a refused wedge leaves them alone" with scenarios {
-  with_wedge(star, () => {
-    expect run_command("in out").exit_code == 0
-    saved = ["plan", "view"].map(name => read_file("out/{name}.svg") else panic("it was saved"))
-    expect saved.all(svg => svg.starts_with("<svg") and svg.contains("Parts by tier"))
-    expect saved[0].contains(">Plan<") and saved[1].contains(">View from below<")
-    write_file("in", "{star}rise A O B\nlevel A O")
-    expect run_command("in out").exit_code == 1
-    expect read_file("out/plan.svg") == saved[0] and read_file("out/view.svg") == saved[1]
-  })
-}
-
-test "it never saves over the wedge" with scenarios {
-  with_wedge(star, () => {
-    (name, other) = each(("plan.svg", "view.svg"), ("view.svg", "plan.svg"))
-    write_file(name, star)
-    stderr = "honeycomb: saving {name} would overwrite the wedge\n"
-    expect run_command("{name} .") == CommandResult { exit_code: 1, stderr }
-    expect read_file(name) == star and read_file(other) is none
-  })
-}
-
-test "a wedge that's named as a drawing in the folder is refused" with scenarios {
-  with_wedge(star, () => {
-    write_file("out/view.svg", star)
-    stderr = "honeycomb: saving view.svg would overwrite the wedge\n"
-    expect run_command("out/view.svg out") == CommandResult { exit_code: 1, stderr }
-    expect read_file("out/view.svg") == star and read_file("out/plan.svg") is none
-  })
-}
-
 // A size only adds the plates to the end of the report.
 fn expect_plates(text: Str, size: Str, plates: Str) {
   with_wedge(text, () => {
@@ -134,7 +108,7 @@ test "a size adds the plates to the report" with scenarios {
         1   40.0  480.0      0
         0    0.0  480.0      0
     """
-  expect_plates("{star}rise F C\nlevel C A\n", "size edge 30 tier 40", plates)
+  expect_plates(example_star, usual_size, plates)
 }
 
 test "the dome's plates are reported for a span" with scenarios {
@@ -210,128 +184,6 @@ test "a size saves the plates and the templates" with scenarios {
   })
 }
 
-test "it never saves a plate or the templates over the wedge" with scenarios {
-  (name, text) = (each("plate-1.svg", "templates.svg"), "{pendant}size edge 20 tier 12.5")
-  with_wedge(text, () => {
-    write_file(name, text)
-    stderr = "honeycomb: saving {name} would overwrite the wedge\n"
-    expect run_command("{name} .") == CommandResult { exit_code: 1, stderr }
-    expect read_file(name) == text and read_file("plan.svg") is none
-  })
-}
-
-test "it never saves a later page of templates over the wedge" with scenarios {
-  text = "{star}size edge 150 tier 150"
-  with_wedge(text, () => {
-    write_file("templates2.svg", text)
-    stderr = "honeycomb: saving templates2.svg would overwrite the wedge\n"
-    expect run_command("templates2.svg .") == CommandResult { exit_code: 1, stderr }
-    expect read_file("templates2.svg") == text and read_file("plan.svg") is none
-  })
-}
-
-const old_files: List<Text> = [
-  "plate3.svg", "plate-1.svg", "plate99999999999999999999.svg", "templates2.svg", "templates10.svg",
-  "templates99999999999999999999.svg",
-]
-
-const other_files: List<Text> = [
-  "plate.svg", "plate-.svg", "plate03.svg", "plate-0.svg", "plate+3.svg", "plate--3.svg",
-  "plate3.5.svg", "plate3 copy.svg", "plate3.svg.bak", "plate3.png", "Plate3.svg", "template3.svg",
-  "plate7.svg/plate3.svg", "kept/plate3.svg", "templates0.svg", "templates1.svg", "templates02.svg",
-  "templates-2.svg", "templates+2.svg", "templates 2.svg", "templates2.svg.bak", "Templates2.svg",
-  "templates7.svg/templates2.svg",
-]
-
-test "a run with a size removes old plates and templates, and nothing else" with scenarios {
-  (ending, exit_code, is_removed) = each(
-    ("size edge 30 tier 40", 0, true),
-    ("", 0, false),
-    ("size span 4 tier 40", 1, false),
-    ("size edge 30 tier 40\nrise C F", 1, false),
-  )
-  with_wedge("{star}rise F C\nlevel C A\n{ending}", () => {
-    for name in old_files + other_files + ["plate2.svg"] { write_file("out/{name}", "old") }
-    expect run_command("in out").exit_code == Int(exit_code)
-    for name in old_files { expect (read_file("out/{name}") is none) == is_removed }
-    for name in other_files { expect read_file("out/{name}") == "old" }
-    expect (read_file("out/plate2.svg") else "").starts_with(
-      if is_removed { "<svg" } else { "old" }
-    )
-  })
-}
-
-test "a wedge that's named as an old plate is refused, but only if it has a size" with scenarios {
-  with_wedge(star, () => {
-    write_file("out/plate8.svg", "old")
-    write_file("out/plate9.svg", "{star}size edge 30 tier 40")
-    stderr = "honeycomb: removing the old plate9.svg would remove the wedge\n"
-    expect run_command("out/plate9.svg out") == CommandResult { exit_code: 1, stderr }
-    expect read_file("out/plate8.svg") == "old" and read_file("out/plan.svg") is none
-
-    write_file("out/plate9.svg", star)
-    expect run_command("out/plate9.svg out").exit_code == 0 and read_file("out/plate9.svg") == star
-  })
-}
-
-const sized_star = "{star}rise F C\nlevel C A\nsize edge 30 tier 40"
-
-test "a save that fails leaves none of the earlier vault's plates" with scenarios {
-  with_wedge(sized_star, () => {
-    write_file("out/plate0.svg", "old\n")
-    write_file("out/plate1.svg/keep.txt", "mine\n")
-    write_file("out/plate2.svg", "old\n")
-    outcome = run_command("in out")
-    expect outcome.exit_code == 2 and outcome.stdout == "" and outcome.stderr.contains("plate1.svg")
-    expect read_file("out/plate2.svg")?.starts_with("<svg") == true
-    expect read_file("out/plate0.svg") is none and read_file("out/plate1.svg/keep.txt") == "mine\n"
-  })
-}
-
-// The star makes some of these again, and not others.
-const earlier_work: List<Text> = [
-  "plate-1.svg", "plate0.svg", "plate1.svg", "plate2.svg", "plate3.svg", "templates.svg",
-  "templates2.svg",
-]
-
-fn write_earlier_work() {
-  for name in earlier_work + ["plan.svg", "view.svg"] { write_file("out/{name}", "old") }
-}
-
-fn expect_no_mixture() {
-  is_anything_saved = (earlier_work + ["plan.svg", "view.svg"]).any(name => {
-    read_file("out/{name}") is some(text) and text != "old"
-  })
-
-  expect not (is_anything_saved and earlier_work.any(name => read_file("out/{name}") == "old"))
-}
-
-test "whichever change to the disk fails, nothing new is beside earlier work" with scenarios {
-  with_wedge(sized_star, () => {
-    for changes in 0..1000 {
-      write_earlier_work()
-      main_host().edit_disk(disk => { disk.failing_changes = [changes] })
-      exit_code = run_command("in out").exit_code
-      has_failed = main_host().edit_disk(disk => replace(edit disk.failing_changes, []).is_empty())
-      expect_no_mixture()
-      if not has_failed {
-        expect exit_code == 0 and changes > earlier_work.size
-        return
-      }
-    }
-
-    panic("the run never got through")
-  })
-}
-
-test "a run that's killed or loses power leaves nothing new beside earlier work" with scenarios {
-  with_wedge(sized_star, () => {
-    write_earlier_work()
-    simulate(() => { _ = run_command("in out") })
-    expect_no_mixture()
-  })
-}
-
 test "the dome's templates go on as many sheets of paper as they need" with scenarios {
   with_wedge("{dome}size edge 50 tier 40", () => {
     expect run_command("in out").exit_code == 0 and read_file("out/templates3.svg") is none
@@ -339,37 +191,6 @@ test "the dome's templates go on as many sheets of paper as they need" with scen
       page = Printout(read_file("out/{name}") else panic("it was saved"))
       expect page.size.x <= 190 and page.size.y <= 260
       expect page.svg.contains(">page {i + 1} of 2<") and page.svg.contains(">50 mm<")
-    }
-  })
-}
-
-test "a wedge that's named as an old page of templates is refused" with scenarios {
-  with_wedge(star, () => {
-    write_file("out/templates2.svg", sized_star)
-    stderr = "honeycomb: removing the old templates2.svg would remove the wedge\n"
-    expect run_command("out/templates2.svg out") == CommandResult { exit_code: 1, stderr }
-    expect read_file("out/templates2.svg") == sized_star and read_file("out/plan.svg") is none
-  })
-}
-
-test "a wedge whose name only looks like a page's is built, and left as it was" with scenarios {
-  text = "{star}rise F C\nlevel C A\nsize edge 150 tier 40\n"
-  with_wedge("{star}rise F C\nlevel C A", () => {
-    write_file("out/templates1.svg", text)
-    write_file("out/templates9.svg", "old\n")
-    stdout = """
-      {run_command("in plain").stdout}
-      Plates, in mm: edge 150.0, tier 40.0, board 744.3 by 744.3
-      plate  level     cut  loose
-          2   80.0     0.0      0
-          1   40.0  2400.0      0
-          0    0.0  2400.0      0
-
-      """
-    expect run_command("out/templates1.svg out") == CommandResult { stdout }
-    expect read_file("out/templates1.svg") == text and read_file("out/templates9.svg") is none
-    for name in ["templates.svg", "templates2.svg"] {
-      expect read_file("out/{name}")?.starts_with("<svg") == true
     }
   })
 }
@@ -383,7 +204,7 @@ test "a bad size is refused with its line, and nothing is saved" with scenarios 
 }
 
 test "a point that's given a height has it, and is reported as fixed" with scenarios {
-  with_wedge("{star}rise F C\nlevel C A\nheight O 1", () => {
+  with_wedge("{example_star}height O 1", () => {
     stdout = """
       16 cells in 1 tier
 
@@ -409,7 +230,7 @@ test "a point that's given a height has it, and is reported as fixed" with scena
 }
 
 test "the other points, the parts and the plates follow a given height" with scenarios {
-  with_wedge("{star}height O 3\nsize edge 30 tier 40", () => {
+  with_wedge("{star}height O 3\n{usual_size}", () => {
     stdout = """
       16 cells in 3 tiers
 
@@ -503,7 +324,7 @@ test "a bad height is refused with its line, and nothing is saved" with scenario
     ("height O 1.5", "line 11: \"1.5\" isn't a whole number of tiers, such as 4 or -1"),
     ("point G = F E\nheight G 0", "line 12: G isn't a corner of any cell"),
   )
-  with_wedge("{star}rise F C\nlevel C A\n{ending}", () => {
+  with_wedge("{example_star}{ending}", () => {
     expect run_command("in out") == CommandResult { exit_code: 1, stderr: "honeycomb: {message}\n" }
     expect read_file("out/plan.svg") is none
   })
@@ -524,8 +345,6 @@ test "a height gives the same view as marking a path up to its point" with scena
     expect read_file("a/view.svg") == read_file("b/view.svg")
   })
 }
-
-const usual_size = "size edge 30 tier 40\n"
 
 const dome_plates = """
 

@@ -14,6 +14,12 @@ pub const star = """
 
   """
 
+// As examples/star.wedge marks it, in ten lines. Only its center is still free.
+pub const example_star = "{star}rise F C\nlevel C A\n"
+
+pub const usual_size = "size edge 30 tier 40\n"
+pub const sized_star = "{example_star}{usual_size}"
+
 // Three squares by three, in twelve lines. The center is the middle of a square.
 pub const grid = """
   symmetry 4
