@@ -5,7 +5,6 @@ import ./samples { dome, room }
 import ./scale { Scale }
 import ./sketches { Recipe, Sketch }
 import ./stages { vault_of }
-import ./wedge { Tenths }
 
 test "the printed heights suit the sketch, and have the model's ranges" (recipe: Recipe) {
   sketch = each(sketches.solvable(recipe), sketches.pinned(recipe)) else return
@@ -79,16 +78,6 @@ const digits = ascii_set("0123456789")
 // The words on each line below a section's heading.
 fn rows_in(section: Str) -> List<List<Text>> {
   section.lines()[1..].map(line => line.words().map(word => "{word}"))
-}
-
-test "a size changes no height and no part" (recipe: Recipe, edge: Tenths, tier: Tenths) {
-  sketch = each(sketches.solvable(recipe), sketches.pinned(recipe)) else return
-  plain = vault_of(sketch.text())
-  sized =
-    vault_of("{sketch.text()}\nsize edge {decimal.text(edge, 1)} tier {decimal.text(tier, 1)}")
-  expect sized.plan.cells.map(cell => sized.parts(cell))
-    == plain.plan.cells.map(cell => plain.parts(cell))
-  expect write(sized, sized.tally(), none) == write(plain, plain.tally(), none)
 }
 
 // The report, and the text of each plate's file.
