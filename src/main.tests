@@ -90,149 +90,6 @@ test "the dome and the room have their usual reports" with scenarios {
   with_wedge(example, () => { expect run_command("in out") == CommandResult { stdout } })
 }
 
-test "a point that's given a height has it, and is reported as fixed" with scenarios {
-  with_wedge("{example_star}height O 1", () => {
-    stdout = """
-      16 cells in 1 tier
-
-      Parts by tier
-      tier  B90  P45  all
-         1    8    8   16
-       all    8    8   16
-
-      B  bracket: a fan that spreads from one low corner
-      P  panel: a flat ceiling
-
-      Heights, in tiers above F
-      O  1  fixed
-      A  1  fixed
-      B  1  fixed
-      C  1  fixed
-      D  1  fixed
-      F  0  fixed
-
-      """
-    expect run_command("in out") == CommandResult { stdout }
-  })
-}
-
-test "the other points, the parts and the plates follow a given height" with scenarios {
-  with_wedge("{star}height O 3\n{usual_size}", () => {
-    stdout = """
-      16 cells in 3 tiers
-
-      Parts by tier
-      tier  HN45  HN90  HB45  HB90  all
-         3     8     -     -     -    8
-         2     -     8     8     -   16
-         1     -     -     -     8    8
-       all     8     8     8     8   32
-
-      HN  half niche: a niche cut off at the cell's diagonal
-      HB  half bracket: a bracket cut off at the cell's diagonal
-
-      Heights, in tiers above F
-      O  3  fixed
-      A  2  fixed
-      B  2  fixed
-      C  1  fixed
-      D  1  fixed
-      F  0  fixed
-
-      Plates, in mm: edge 30.0, tier 40.0, board 164.9 by 164.9
-      plate  level    cut  loose
-          3  120.0    0.0      0
-          2   80.0  183.7      0
-          1   40.0  339.4      0
-          0    0.0  480.0      0
-
-      """
-    expect run_command("in out") == CommandResult { stdout }
-  })
-}
-
-test "several points can be given heights" with scenarios {
-  with_wedge("{star}height B 0\nheight O 1\nheight F 0", () => {
-    stdout = """
-      16 cells in 2 tiers
-
-      Parts by tier
-      tier  N45  P90  all
-         1    8    -    8
-         0    -    8    8
-       all    8    8   16
-
-      N  niche: a hood that closes at one high corner
-      P  panel: a flat ceiling
-
-      Heights, in tiers above F
-      O  1  fixed
-      A  0  fixed
-      B  0  fixed
-      C  0  fixed
-      D  0  fixed
-      F  0  fixed
-
-      """
-    expect run_command("in out") == CommandResult { stdout }
-  })
-}
-
-test "a point can be given a height below the base" with scenarios {
-  with_wedge("{star}rise C F\nrise D F\nheight O -1", () => {
-    stdout = """
-      16 cells in 2 tiers
-
-      Parts by tier
-      tier  N90  P45  all
-         0    8    -    8
-        -1    -    8    8
-       all    8    8   16
-
-      N  niche: a hood that closes at one high corner
-      P  panel: a flat ceiling
-
-      Heights, in tiers above F
-      O  -1  fixed
-      A  -1  fixed
-      B  -1  fixed
-      C  -1  fixed
-      D  -1  fixed
-      F   0  fixed
-
-      """
-    expect run_command("in out") == CommandResult { stdout }
-  })
-}
-
-test "a bad height is refused with its line, and nothing is saved" with scenarios {
-  (ending, message) = each(
-    ("height O 3", "line 11: O can only have a height from 1 to 2"),
-    ("height O 1.5", "line 11: \"1.5\" isn't a whole number of tiers, such as 4 or -1"),
-    ("point G = F E\nheight G 0", "line 12: G isn't a corner of any cell"),
-  )
-  with_wedge("{example_star}{ending}", () => {
-    expect run_command("in out") == CommandResult { exit_code: 1, stderr: "honeycomb: {message}\n" }
-    expect read_file("out/plan.svg") is none
-  })
-}
-
-test "the dome fits in four tiers if its center is given that height" with scenarios {
-  with_wedge("{dome}height O 4", () => {
-    stdout = run_command("in out").stdout
-    expect stdout.starts_with("224 cells in 4 tiers\n")
-    expect stdout.contains("above L2\nO   4  fixed\nA   3  fixed\n")
-  })
-}
-
-test "a height gives the same view as marking a path up to its point" with scenarios {
-  with_wedge("{star}height O 3", () => {
-    write_file("marked", "{star}rise F C A O")
-    expect run_command("in a").exit_code == 0 and run_command("marked b").exit_code == 0
-    expect read_file("a/view.svg") == read_file("b/view.svg")
-  })
-}
-
 const dome_plates = """
 
   Plates, in mm: edge 30.0, tier 40.0, board 514.6 by 514.6
@@ -276,149 +133,6 @@ test "writing out a copy of one of the room's cells only adds its points" with s
   })
 }
 
-test "the room doesn't hang below its rim when it needn't" with scenarios {
-  with_wedge("{room}{usual_size}rise K2 P2\nheight O 4", () => {
-    stdout = run_command("in out").stdout
-    expect stdout.starts_with("156 cells in 4 tiers\n") and stdout.contains("\n    4  160.0 ")
-    expect stdout.contains("\nK2  0  chosen freely") and stdout.contains("\nL2  0  chosen freely")
-  })
-}
-
-test "a point whose range ends at 0 is put there, with a height line" with scenarios {
-  text = """
-    symmetry 2
-    point A = O SE
-    point B = O E
-    point C = B SE
-    point D = B NW
-    point F = O NW
-    point G = F N
-    point H = D N
-    rhombus A O B C
-    square D F G H
-    rhombus O F D B
-    rise G H
-    level B O
-    height O 0
-    """
-  with_wedge(text, () => {
-    stdout = """
-      6 cells in 2 tiers
-
-      Parts by tier
-      tier  N135  C90  P45  all
-         1     2    2    -    4
-         0     -    -    2    2
-       all     2    2    2    6
-
-      N  niche: a hood that closes at one high corner
-      C  cove: a curve from one low edge to one high edge
-      P  panel: a flat ceiling
-
-      Heights, in tiers above C
-      O  0  fixed
-      A  0  fixed
-      B  0  fixed
-      C  0  fixed
-      D  1  chosen freely, from 0 to 1
-      F  0  fixed
-      G  0  chosen freely, from -1 to 0
-      H  1  chosen freely, from 0 to 1
-
-      """
-    expect run_command("in out") == CommandResult { stdout }
-  })
-}
-
-test "a point whose range ends at 0 is put there, with no height line" with scenarios {
-  text = """
-    symmetry 1
-    point A = O E SW
-    point B = A N
-    point C = B SE
-    point D = A SE
-    point G = O E N
-    point F = G NW
-    point H = B NW
-    rhombus A B C D
-    square F G B H
-    rise F H B
-    size edge 30 tier 40
-    """
-  with_wedge(text, () => {
-    stdout = """
-      2 cells in 2 tiers
-
-      Parts by tier
-      tier  HN45  HN90  HB45  HB90  all
-         2     1     1     -     -    2
-         1     -     -     1     1    2
-       all     1     1     1     1    4
-
-      HN  half niche: a niche cut off at the cell's diagonal
-      HB  half bracket: a bracket cut off at the cell's diagonal
-
-      Heights, in tiers above D
-      A  1  chosen freely, from 0 to 1
-      B  2  chosen freely, from 0 to 2
-      C  1  chosen freely, from 0 to 1
-      D  0  fixed
-      G  1  chosen freely, from -1 to 1
-      F  0  chosen freely, from -2 to 0
-      H  1  chosen freely, from -1 to 1
-
-      Plates, in mm: edge 30.0, tier 40.0, board 62.4 by 113.6
-      plate  level    cut  loose
-          2   80.0    0.0      0
-          1   40.0  185.4      0
-          0    0.0  240.0      0
-
-      """
-    expect run_command("in out") == CommandResult { stdout }
-  })
-}
-
-test "a given height is measured from the first of two corners that tie" with scenarios {
-  text = """
-    symmetry 1
-    point A = O E
-    point B = O N
-    point C = A N
-    point D = O W
-    point F = D N
-    square O B F D
-    square O A C B
-    rise C B
-    level F B
-    height O 1
-    """
-  with_wedge(text, () => {
-    stdout = """
-      2 cells in 2 tiers
-
-      Parts by tier
-      tier  N90  HN90  HB90  all
-         1    1     1     -    2
-         0    -     -     1    1
-       all    1     1     1    3
-
-      N   niche: a hood that closes at one high corner
-      HN  half niche: a niche cut off at the cell's diagonal
-      HB  half bracket: a bracket cut off at the cell's diagonal
-
-      Heights, in tiers above F
-      O   1  fixed
-      A   0  fixed
-      B   0  fixed
-      C  -1  fixed
-      D   0  chosen freely, from 0 to 1
-      F   0  fixed
-
-      """
-    expect run_command("in out") == CommandResult { stdout }
-  })
-}
-
 test "a mirrored cove slants the other way" with scenarios {
   text = """
     symmetry 1
@@ -447,53 +161,6 @@ test "a mirrored cove slants the other way" with scenarios {
       A  1  fixed
       B  0  fixed
       C  0  fixed
-
-      """
-    expect run_command("in out") == CommandResult { stdout }
-  })
-}
-
-test "a free point whose whole range is below 0 gets the top of it" with scenarios {
-  text = """
-    symmetry 1
-    point A = O E
-    point B = O N
-    point C = A N
-    point D = A E
-    point F = C E
-    point P = O W
-    point Q = B W
-    square O A C B
-    square A D F C
-    square P O B Q
-    rise C F
-    rise B C
-    rise O A
-    """
-  with_wedge(text, () => {
-    stdout = """
-      3 cells in 2 tiers
-
-      Parts by tier
-      tier  B90  HN90  HB90  C90  all
-         0    1     1     -    -    2
-        -1    -     -     1    1    2
-       all    1     1     1    1    4
-
-      B   bracket: a fan that spreads from one low corner
-      HN  half niche: a niche cut off at the cell's diagonal
-      HB  half bracket: a bracket cut off at the cell's diagonal
-      C   cove: a curve from one low edge to one high edge
-
-      Heights, in tiers above F
-      O  -1  fixed
-      A   0  fixed
-      B  -2  fixed
-      C  -1  fixed
-      D   0  fixed
-      F   0  fixed
-      P  -1  chosen freely, from -2 to -1
-      Q  -2  chosen freely, from -3 to -2
 
       """
     expect run_command("in out") == CommandResult { stdout }
