@@ -1,10 +1,7 @@
 // These tests run the real main on a simulated machine. So do those in command/, which has a file
 // for each rule or group of rules.
-import server/scenarios { CommandResult, main_host, read_file, run_command, write_file }
-import ./samples {
-  dome, dome_report, grid, pendant, room, example_star, room_report, sized_star, skylight, star,
-  usual_size,
-}
+import server/scenarios { CommandResult, read_file, run_command, write_file }
+import ./samples { dome, dome_report, example_star, grid, room, room_report, star }
 
 // Puts the text in the file "in".
 pub fn with_wedge(text: Str, scene: fn()) {
@@ -45,6 +42,45 @@ test "a gap is reported, and a point that isn't a corner has no height" with sce
   })
 }
 
+test "the dome and the room have their usual reports" with scenarios {
+  (example, stdout) = each((dome, dome_report), (room, room_report))
+  with_wedge(example, () => { expect run_command("in out") == CommandResult { stdout } })
+}
+
+test "a mirrored cove slants the other way" with scenarios {
+  text = """
+    symmetry 1
+    mirror E
+    point A = O E
+    point B = O NE
+    point C = A NE
+    rhombus O A C B
+    rise C A
+    rise B O
+    level A O
+    """
+  with_wedge(text, () => {
+    stdout = """
+      2 cells in 1 tier
+
+      Parts by tier
+      tier  C45  C135  all
+         1    1     1    2
+       all    1     1    2
+
+      C  cove: a curve from one low edge to one high edge
+
+      Heights, in tiers above C
+      O  1  fixed
+      A  1  fixed
+      B  0  fixed
+      C  0  fixed
+
+      """
+    expect run_command("in out") == CommandResult { stdout }
+  })
+}
+
 test "contradictory markings exit with 1, and name the edges" with scenarios {
   with_wedge("{star}rise A O\nlevel B O", () => {
     stderr = """
@@ -82,173 +118,6 @@ test "a file or a command line that can't be read exits with 2" with scenarios {
     expect run_command("binary out").exit_code == 2
     expect run_command("").exit_code == 2
     expect run_command("--help").stdout.contains("usage")
-  })
-}
-
-test "the dome and the room have their usual reports" with scenarios {
-  (example, stdout) = each((dome, dome_report), (room, room_report))
-  with_wedge(example, () => { expect run_command("in out") == CommandResult { stdout } })
-}
-
-const dome_plates = """
-
-  Plates, in mm: edge 30.0, tier 40.0, board 514.6 by 514.6
-  plate  level     cut  loose
-      6  240.0     0.0      0
-      5  200.0   480.0      0
-      4  160.0   480.0      0
-      3  120.0   890.5      0
-      2   80.0  1440.0      0
-      1   40.0  1413.6      0
-      0    0.0  1920.0      0
-
-  """
-
-test "writing out a copy of one of the dome's cells only adds its point" with scenarios {
-  with_wedge("{dome}{usual_size}point G3 = B N\nsquare B D G G3", () => {
-    stdout = "{dome_report}G3  5  chosen freely, from 0 to 7\n{dome_plates}"
-    expect run_command("in out") == CommandResult { stdout }
-  })
-}
-
-test "writing out a copy of one of the room's cells only adds its points" with scenarios {
-  lines = "point H3 = F2 NW\npoint L3 = H3 N\npoint K3 = F2 N\nrhombus F2 H3 L3 K3"
-  with_wedge("{room}{usual_size}{lines}", () => {
-    ending = """
-      H3  1  chosen freely, from -1 to 3
-      L3  1  chosen freely, from -1 to 2
-      K3  1  chosen freely, from 0 to 2
-
-      Plates, in mm: edge 30.0, tier 40.0, board 369.7 by 369.7
-      plate  level     cut  loose
-          5  200.0     0.0      0
-          4  160.0   480.0      0
-          3  120.0   960.0      0
-          2   80.0  1440.0      0
-          1   40.0  1680.0      0
-          0    0.0  1680.0      0
-
-      """
-    expect run_command("in out") == CommandResult { stdout: "{room_report}{ending}" }
-  })
-}
-
-test "a mirrored cove slants the other way" with scenarios {
-  text = """
-    symmetry 1
-    mirror E
-    point A = O E
-    point B = O NE
-    point C = A NE
-    rhombus O A C B
-    rise C A
-    rise B O
-    level A O
-    """
-  with_wedge(text, () => {
-    stdout = """
-      2 cells in 1 tier
-
-      Parts by tier
-      tier  C45  C135  all
-         1    1     1    2
-       all    1     1    2
-
-      C  cove: a curve from one low edge to one high edge
-
-      Heights, in tiers above C
-      O  1  fixed
-      A  1  fixed
-      B  0  fixed
-      C  0  fixed
-
-      """
-    expect run_command("in out") == CommandResult { stdout }
-  })
-}
-
-fn dome_report_with(heights: Str) -> Text { "{dome_report.cut_text("Heights").0}{heights}" }
-
-test "the dome keeps its parts if its center is given the height that it had" with scenarios {
-  heights = """
-    Heights, in tiers above L2
-    O   6  fixed
-    A   5  fixed
-    B   5  fixed
-    C   5  fixed
-    D   5  fixed
-    F   4  chosen freely, from 4 to 5
-    G   4  chosen freely, from 4 to 5
-    H   4  chosen freely, from 3 to 5
-    J   4  chosen freely, from 3 to 5
-    K   3  chosen freely, from 2 to 4
-    L   3  chosen freely, from 2 to 4
-    M   3  chosen freely, from 2 to 4
-    P   3  chosen freely, from 2 to 4
-    Q   2  chosen freely, from 1 to 3
-    R   2  chosen freely, from 1 to 3
-    T   2  chosen freely, from 1 to 3
-    U   2  chosen freely, from 0 to 2
-    V   2  chosen freely, from 0 to 2
-    X   2  chosen freely, from 0 to 2
-    Y   1  chosen freely, from 0 to 2
-    Z   1  chosen freely, from 0 to 1
-    A2  1  chosen freely, from 0 to 1
-    B2  0  chosen freely, from 0 to 1
-    C2  1  chosen freely, from 0 to 1
-    D2  0  fixed
-    F2  0  fixed
-    G2  0  fixed
-    H2  0  fixed
-    J2  0  fixed
-    K2  0  fixed
-    L2  0  fixed
-
-    """
-  with_wedge("{dome}{usual_size}height O 6", () => {
-    stdout = "{dome_report_with(heights)}{dome_plates}"
-    expect run_command("in out") == CommandResult { stdout }
-  })
-}
-
-test "the dome keeps its parts if two points are given the heights that they had" with scenarios {
-  heights = """
-    Heights, in tiers above L2
-    O   6  fixed
-    A   5  fixed
-    B   5  fixed
-    C   5  fixed
-    D   5  fixed
-    F   4  fixed
-    G   4  fixed
-    H   4  chosen freely, from 3 to 4
-    J   4  chosen freely, from 3 to 4
-    K   3  chosen freely, from 2 to 4
-    L   3  chosen freely, from 2 to 4
-    M   3  chosen freely, from 2 to 4
-    P   3  chosen freely, from 2 to 4
-    Q   2  chosen freely, from 1 to 3
-    R   2  chosen freely, from 1 to 3
-    T   2  chosen freely, from 1 to 3
-    U   2  chosen freely, from 0 to 2
-    V   2  chosen freely, from 0 to 2
-    X   2  chosen freely, from 0 to 2
-    Y   1  chosen freely, from 0 to 2
-    Z   1  chosen freely, from 0 to 1
-    A2  1  chosen freely, from 0 to 1
-    B2  0  chosen freely, from 0 to 1
-    C2  1  chosen freely, from 0 to 1
-    D2  0  fixed
-    F2  0  fixed
-    G2  0  fixed
-    H2  0  fixed
-    J2  0  fixed
-    K2  0  fixed
-    L2  0  fixed
-
-    """
-  with_wedge("{dome}height O 6\nheight G 4", () => {
-    expect run_command("in out") == CommandResult { stdout: dome_report_with(heights) }
   })
 }
 

@@ -1,9 +1,5 @@
-import random
 import ./model_parts
-import ./plate_drawing
-import ./samples { dome, room }
-import ./scale { Scale }
-import ./sketches { Recipe, Sketch }
+import ./sketches { Recipe }
 import ./stages { vault_of }
 
 test "the printed heights suit the sketch, and have the model's ranges" (recipe: Recipe) {
@@ -80,43 +76,5 @@ fn rows_in(section: Str) -> List<List<Text>> {
   section.lines()[1..].map(line => line.words().map(word => "{word}"))
 }
 
-// The report, and the text of each plate's file.
-fn work_for(built: Vault) -> (Text, List<Text>) {
-  stack = Stack(built, Scale { edge: 300, tier: 400 })
-  (
-    write(built, built.tally(), stack),
-    stack.numbers().map(plate => plate_drawing.draw(stack, plate)),
-  )
-}
-
-test "a cell that's a copy of an earlier one changes no height, range, part or plate" (
-  recipe: Recipe,
-) {
-  sketch = each(sketches.solvable(recipe), sketches.pinned(recipe))?.with_copies() else return
-  (written, left_out) =
-    (work_for(vault_of(sketch.text())), work_for(vault_of(sketch.text_without_copies())))
-  expect written.0 == left_out.0
-  expect written.1 == left_out.1
-}
-
-// Gives a few points the heights that were printed for them.
-fn expect_agreeing_heights_change_nothing(text: Str, seed: u32) {
-  plain = vault_of(text)
-  var rows = rows_in(heights_section(plain)), rng = random.new(seed)
-  rng.shuffle(edit rows)
-  lines = rows.first_items(rng.between(1, 4)).map(row => "\nheight {row[0]} {row[1]}")
-  pinned = vault_of("{text}{lines.join("")}")
-  expect pinned.chosen == plain.chosen
-  expect pinned.tally().rows() == plain.tally().rows() and work_for(pinned).1 == work_for(plain).1
-}
-
-test "height lines that agree with a vault change no height, part or plate" (recipe: Recipe) {
-  sketch = sketches.solvable(recipe) else return
-  expect_agreeing_heights_change_nothing(sketch.text(), recipe.seed)
-}
-
-// These leave far more choice than the sketches do. The last has points that have to be lifted.
-test "height lines that agree with a large vault change nothing either" (seed: u32) {
-  (example, ending) = each((dome, ""), (room, ""), (room, "rise A2 F2 M2"))
-  expect_agreeing_heights_change_nothing("{example}{ending}", seed)
-}
+// The words on each line of the heights, which begin with a name and a height.
+pub fn printed_heights(vault: Vault) -> List<List<Text>> { rows_in(heights_section(vault)) }

@@ -138,6 +138,21 @@ pub const dome_report = """
 
   """
 
+// What the usual size adds to the dome's report.
+pub const dome_plates = """
+
+  Plates, in mm: edge 30.0, tier 40.0, board 514.6 by 514.6
+  plate  level     cut  loose
+      6  240.0     0.0      0
+      5  200.0   480.0      0
+      4  160.0   480.0      0
+      3  120.0   890.5      0
+      2   80.0  1440.0      0
+      1   40.0  1413.6      0
+      0    0.0  1920.0      0
+
+  """
+
 pub const room_report = """
   156 cells in 5 tiers
 

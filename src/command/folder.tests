@@ -1,5 +1,5 @@
 // What a run may remove from the folder, and what it leaves there when it's refused or fails.
-import server/scenarios { CommandResult, main_host, read_file, run_command, write_file }
+import server/scenarios { main_host, read_file, run_command, write_file }
 import ../main { with_wedge }
 import ../samples { example_star, sized_star, star, usual_size }
 

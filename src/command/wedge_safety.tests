@@ -1,5 +1,5 @@
 // The wedge's own file is never replaced or removed. test/run.sh tries that with links.
-import server/scenarios { CommandResult, main_host, read_file, run_command, write_file }
+import server/scenarios { CommandResult, read_file, run_command, write_file }
 import ../main { with_wedge }
 import ../samples { example_star, pendant, sized_star, star, usual_size }
 
