@@ -5,17 +5,17 @@ import ./lattice { Direction, Point, Surd }
 pub type Fault = overlap | partial_edge
 
 // `earlier` and `later` are indexes of cells.
-pub data Clash { fault: Fault, earlier: Int, later: Int }
+pub data Misfit { fault: Fault, earlier: Int, later: Int }
 
 data Span { low: Surd, high: Surd }
 
 // Every side is at right angles to one of these, so a cell is just where its four spans cross.
 const axes: [Direction; 4] = [:east, :northeast, :north, :northwest]
 
-data Outline { corners: [Point; 4], spans: List<Span> }
+data MeasuredCell { corners: [Point; 4], spans: List<Span> }
 
-fn Outline.new(corners: [Point; 4]) -> Outline {
-  Outline { corners, spans: axes.map(axis => span_along(axis, corners)) }
+fn MeasuredCell.new(corners: [Point; 4]) -> MeasuredCell {
+  MeasuredCell { corners, spans: axes.map(axis => span_along(axis, corners)) }
 }
 
 fn span_along(axis: Direction, corners: [Point; 4]) -> Span {
@@ -29,7 +29,7 @@ fn span_along(axis: Direction, corners: [Point; 4]) -> Span {
   Span { low, high }
 }
 
-fn Outline.overlaps(self, other: Outline) -> Bool {
+fn MeasuredCell.overlaps(self, other: MeasuredCell) -> Bool {
   for i, span in @spans {
     if not span.low.is_below(other.spans[i].high) { return false }
     if not other.spans[i].low.is_below(span.high) { return false }
@@ -39,7 +39,7 @@ fn Outline.overlaps(self, other: Outline) -> Bool {
 }
 
 // Whether the point is in the cell or on its border, and isn't one of its corners.
-fn Outline.is_touched_by(self, point: Point) -> Bool {
+fn MeasuredCell.is_touched_by(self, point: Point) -> Bool {
   for i, span in @spans {
     reach = point.reach(axes[i])
     if reach.is_below(span.low) or span.high.is_below(reach) { return false }
@@ -48,7 +48,7 @@ fn Outline.is_touched_by(self, point: Point) -> Bool {
   not @corners.has(point)
 }
 
-fn fault_between(a: Outline, b: Outline) -> Fault? {
+fn fault_between(a: MeasuredCell, b: MeasuredCell) -> Fault? {
   if a.overlaps(b) { return :overlap }
   is_touching = a.corners.any(corner => b.is_touched_by(corner))
     or b.corners.any(corner => a.is_touched_by(corner))
@@ -64,17 +64,17 @@ fn bucket_of(corners: [Point; 4]) -> (Int, Int) {
 }
 
 // Each cell is given by its corners, in order around it.
-pub fn first_clash(cells: [[Point; 4]]) -> Clash? {
-  outlines = cells.map(corners => Outline(corners))
+pub fn first_misfit(cells: [[Point; 4]]) -> Misfit? {
+  measured = cells.map(corners => MeasuredCell(corners))
   var buckets = Map<(Int, Int), List<Int>>()
-  for later, outline in outlines {
-    (column, row) = bucket_of(outline.corners)
+  for later, cell in measured {
+    (column, row) = bucket_of(cell.corners)
     for x in column - 1..=column + 1 {
       for y in row - 1..=row + 1 {
         nearby = buckets.get((x, y)) else continue
         for earlier in nearby {
-          if fault_between(outlines[earlier], outline) is some(fault) {
-            return Clash { fault, earlier, later }
+          if fault_between(measured[earlier], cell) is some(fault) {
+            return Misfit { fault, earlier, later }
           }
         }
       }

@@ -9,7 +9,7 @@ fn cell(walk: [Direction], side: Direction, angle: Angle) -> [Point; 4] {
   [start, start.plus(u), start.plus(u).plus(v), start.plus(v)]
 }
 
-fn fault(a: [Point; 4], b: [Point; 4]) -> Fault? { first_clash([a, b])?.fault }
+fn fault(a: [Point; 4], b: [Point; 4]) -> Fault? { first_misfit([a, b])?.fault }
 
 test "cells may share a whole edge or a corner, and nothing else" {
   square = cell([], :east, 2)
@@ -45,7 +45,7 @@ type Distance = Int where 0 <= it <= 20
 data Placement { walk: [Direction; 4], side: Direction, angle: Angle }
 
 // Cells that fit are kept, so buckets fill up. The whole heap is moved across the buckets' borders.
-test "a clash is found among many cells, wherever they are" (
+test "a misfit is found among many cells, wherever they are" (
   way: Direction,
   distance: Distance,
   placements: [Placement; 30],
@@ -53,8 +53,9 @@ test "a clash is found among many cells, wherever they are" (
   var cells = List<[Point; 4]>()
   for Placement { walk, side, angle } in placements {
     next = cell(List.filled(distance, way) + walk, side, angle)
-    if first_clash(cells + [next]) is some(clash) {
-      expect clash.later == cells.size and clash.fault == modeled_fault(cells[clash.earlier], next)
+    if first_misfit(cells + [next]) is some(misfit) {
+      expect misfit.later == cells.size
+        and misfit.fault == modeled_fault(cells[misfit.earlier], next)
     } else {
       expect cells.all(earlier => modeled_fault(earlier, next) is none)
       cells.push(next)

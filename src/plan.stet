@@ -183,9 +183,9 @@ fn Plan.describe(self, cell: Cell) -> Text {
 }
 
 fn Plan.check_fit(self) {
-  clash = overlap.first_clash(@cells.map(cell => @corner_points(cell))) else return
-  (later, earlier) = (@describe(@cells[clash.later]), @describe(@cells[clash.earlier]))
-  message = match clash.fault {
+  misfit = overlap.first_misfit(@cells.map(cell => @corner_points(cell))) else return
+  (later, earlier) = (@describe(@cells[misfit.later]), @describe(@cells[misfit.earlier]))
+  message = match misfit.fault {
     :overlap => "{later} overlaps {earlier}"
     :partial_edge => "{later} meets {earlier} partway along an edge"
   }

@@ -3,7 +3,7 @@
 import vectors { Vec2, Vec3 }
 import ./niches { Form, Part }
 
-pub type Spot = Vec3<F64>
+pub type Location = Vec3<F64>
 
 // The curve of a rising edge, as (how far along it, how far up), both from 0 to 1. It starts as an
 // upright wall, and then leans over into half of a pointed arch.
@@ -23,14 +23,14 @@ pub const profile: List<(F64, F64)> = [
 // The corners are the two ends of its lower side, and then of its upper side, counterclockwise in
 // the plan. `rise` is how far up its tier it is, from 0 to 1. `layer` orders facets by height: all
 // of one layer is below all of the next. `seams` are its sides that lie on the border of the part.
-pub data Facet { corners: [Spot; 4], layer: Int, rise: F64, seams: List<(Spot, Spot)> }
+pub data Facet { corners: [Location; 4], layer: Int, rise: F64, seams: List<(Location, Location)> }
 
 // Points out of the surface and into the room.
-pub fn Facet.normal(self) -> Spot {
+pub fn Facet.normal(self) -> Location {
   (@corners[3] - @corners[1]).cross(@corners[2] - @corners[0]).normalize_or_zero()
 }
 
-pub fn Facet.middle(self) -> Spot {
+pub fn Facet.middle(self) -> Location {
   (@corners[0] + @corners[1] + @corners[2] + @corners[3]).scale(0.25)
 }
 
@@ -60,7 +60,7 @@ pub fn facets(part: Part, cell: [Vec2<F64>], tier_height: F64) -> List<Facet> {
     for step in 1..profile.size {
       // A bracket's ribs share their upright stretch, so there's nothing between them there.
       if left[step - 1] == right[step - 1] and left[step] == right[step] { continue }
-      var seams = List<(Spot, Spot)>()
+      var seams = List<(Location, Location)>()
       if i == 1 { seams.push((left[step - 1], left[step])) }
       if i == curves.size - 1 { seams.push((right[step - 1], right[step])) }
       if step == 1 { seams.push((left[0], right[0])) }
@@ -77,18 +77,18 @@ pub fn facets(part: Part, cell: [Vec2<F64>], tier_height: F64) -> List<Facet> {
   facets
 }
 
-fn curve(tier: Int, low: Vec2<F64>, high: Vec2<F64>, tier_height: F64) -> List<Spot> {
+fn curve(tier: Int, low: Vec2<F64>, high: Vec2<F64>, tier_height: F64) -> List<Location> {
   profile.map(((along, up)) => {
     Vec3.of(low.scale(1 - along) + high.scale(along), (F64(tier - 1) + up) * tier_height)
   })
 }
 
 fn panel(tier: Int, corners: [Vec2<F64>], tier_height: F64) -> Facet {
-  spots = corners.map(corner => Vec3.of(corner, F64(tier) * tier_height))
+  locations = corners.map(corner => Vec3.of(corner, F64(tier) * tier_height))
   Facet {
-    corners: [spots[0], spots[1], spots[2], spots[3]],
+    corners: [locations[0], locations[1], locations[2], locations[3]],
     layer: tier * profile.size,
     rise: 1,
-    seams: List.filled_by(4, i => (spots[i], spots[(i + 1) % 4])),
+    seams: List.filled_by(4, i => (locations[i], locations[(i + 1) % 4])),
   }
 }

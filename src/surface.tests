@@ -37,13 +37,15 @@ test "every cell's facets face the room, cover its floor once, and follow its si
       }
 
       if low < high {
-        spots = curve(high, cell[from], cell[to], tier_height)
-        for spot in spots[if is_foot { 2 } else { 0 }..] { expect has_corner(all, spot) }
+        locations = curve(high, cell[from], cell[to], tier_height)
+        for location in locations[if is_foot { 2 } else { 0 }..] {
+          expect has_corner(all, location)
+        }
       }
     }
   }
 }
 
-fn has_corner(all: [Facet], spot: Spot) -> Bool {
-  all.any(facet => facet.corners.any(corner => (corner - spot).length() < 1e-9))
+fn has_corner(all: [Facet], location: Location) -> Bool {
+  all.any(facet => facet.corners.any(corner => (corner - location).length() < 1e-9))
 }

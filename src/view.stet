@@ -8,7 +8,7 @@ import ./niches { Part }
 import ./plan { Plan }
 import ./scale { Scale }
 import ./sheet { Bounds, Picture, Pixel }
-import ./surface { Facet, Spot }
+import ./surface { Facet, Location }
 import ./vault { Vault }
 
 const picture_size = 940.0
@@ -25,12 +25,12 @@ const depth = 0.8
 const plaster = shading.srgb(0xf4e9d4)
 const sunlight = shading.rgb(1.0, 0.9, 0.74)
 const shade = shading.rgb(0.24, 0.24, 0.3)
-const toward_sun: Spot = vec3(-0.66, 0.42, -0.62)
+const toward_sun: Location = vec3(-0.66, 0.42, -0.62)
 
 // It looks up and to the south, so that east is on the right and north at the top, as in the plan.
-data Camera { eye: Spot, forward: Spot }
+data Camera { eye: Location, forward: Location }
 
-fn Camera.under(corners: [Spot]) -> Camera {
+fn Camera.under(corners: [Location]) -> Camera {
   bounds = Bounds(corners.map(corner => corner.xy()))
   (middle, width) = (bounds.low.mix(bounds.high, 0.5), bounds.size().max_abs_component())
   floor = corners.min_by(corner => corner.z) else panic("a vault has corners")
@@ -41,8 +41,8 @@ fn Camera.under(corners: [Spot]) -> Camera {
   }
 }
 
-fn Camera.project(self, spot: Spot) -> Vec2<F64> {
-  ray = spot - @eye
+fn Camera.project(self, location: Location) -> Vec2<F64> {
+  ray = location - @eye
   down = vec3(0.0, -@forward.z, @forward.y)
   vec2(ray.x, ray.dot(down)).scale(1 / ray.dot(@forward))
 }
@@ -103,7 +103,12 @@ data Patch { facet: Facet, color: Rgb }
 
 // The facets that face the eye, farthest first. Every line of sight climbs, so nothing can be
 // hidden by a higher layer.
-fn visible_patches(vault: Vault, corners: [Spot], eye: Spot, tier_height: F64) -> List<Patch> {
+fn visible_patches(
+  vault: Vault,
+  corners: [Location],
+  eye: Location,
+  tier_height: F64,
+) -> List<Patch> {
   var patches = List<Patch>()
   for cell in vault.plan.cells {
     outline = cell.corners.map(corner => corners[corner].xy())
@@ -120,7 +125,7 @@ fn visible_patches(vault: Vault, corners: [Spot], eye: Spot, tier_height: F64) -
   patches
 }
 
-fn corners_of(vault: Vault, tier_height: F64) -> List<Spot> {
+fn corners_of(vault: Vault, tier_height: F64) -> List<Location> {
   turn = facing_turn(vault.plan)
   List.filled_by(vault.plan.vertices.size, vertex => {
     position = vault.plan.vertices[vertex].at.turned(turn).position()
@@ -135,8 +140,8 @@ pub fn draw(vault: Vault, real_size: Scale?) -> Picture {
   patches = visible_patches(vault, corners, camera.eye, tier_height)
 
   // The curves bulge past the corners, so both are kept in the frame.
-  spots = corners + patches.flat_map(patch => patch.facet.corners.map(corner => corner))
-  bounds = Bounds(spots.map(spot => camera.project(spot)))
+  locations = corners + patches.flat_map(patch => patch.facet.corners.map(corner => corner))
+  bounds = Bounds(locations.map(location => camera.project(location)))
   scale = (picture_size - 2 * padding) / bounds.size().max_abs_component()
   lens = Lens { camera, scale, shift: vec2(padding, padding) - bounds.low.scale(scale) }
   size = bounds.size().scale(scale) + vec2(padding, padding).scale(2)
@@ -151,8 +156,8 @@ pub fn draw(vault: Vault, real_size: Scale?) -> Picture {
 
 data Lens { camera: Camera, scale: F64, shift: Pixel }
 
-fn Lens.points(self, spots: [Spot]) -> Text {
-  sheet.points(spots.map(spot => @camera.project(spot).scale(@scale) + @shift))
+fn Lens.points(self, locations: [Location]) -> Text {
+  sheet.points(locations.map(location => @camera.project(location).scale(@scale) + @shift))
 }
 
 // Each facet is outlined in its own color, or hairline cracks would show between them.

@@ -7,7 +7,7 @@ import ./stages { plan_of, vault_of }
 import ./wedge { Tenths }
 
 // How many times `ray` the eye is from the triangle, if it's in the way.
-fn distance_to(triangle: [Spot; 3], eye: Spot, ray: Spot) -> F64? {
+fn distance_to(triangle: [Location; 3], eye: Location, ray: Location) -> F64? {
   [a, b, c] = triangle
   normal = (b - a).cross(c - a)
   if normal.dot(ray).abs() < 1e-9 { return none }

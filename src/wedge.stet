@@ -59,7 +59,7 @@ pub fn Wedge.describe(self, cell: Cell) -> Text {
   "cell {names} (line {cell.line})"
 }
 
-type Outline = square | rhombus
+type CellShape = square | rhombus
 
 // What the lines so far have said.
 type Draft {
@@ -199,22 +199,20 @@ fn Draft.direction(self, from: Int, to: Int) -> Direction {
     else fail @refusal("{@points[from].name} and {@points[to].name} aren't one edge apart")
 }
 
-fn Draft.read_cell(edit self, outline: Outline, words: [Str]) {
+fn Draft.read_cell(edit self, shape: CellShape, words: [Str]) {
   if words.size != 4 {
-    fail @refusal("a {outline.name} takes four corners, in order around it")
+    fail @refusal("a {shape.name} takes four corners, in order around it")
   }
 
   (a, b, c, d) = (@find(words[0]), @find(words[1]), @find(words[2]), @find(words[3]))
 
   // Four equal sides always make a rhombus, unless they fold back on themselves.
   sides = [@direction(a, b), @direction(b, c), @direction(c, d), @direction(d, a)]
-  if a == c or b == d {
-    fail @refusal("a {outline.name} takes four different corners")
-  }
+  if a == c or b == d { fail @refusal("a {shape.name} takes four different corners") }
 
   turn = (Int(sides[1]) - Int(sides[0])).floor_mod(8)
-  actual: Outline = if turn is 2 | 6 { :square } else { :rhombus }
-  if actual != outline { fail @refusal("these corners make a {actual.name}") }
+  actual: CellShape = if turn is 2 | 6 { :square } else { :rhombus }
+  if actual != shape { fail @refusal("these corners make a {actual.name}") }
 
   spec places = @points.map(point => point.at.exact())
   proof lattice.four_edges_make_a_cell(places[a], places[b], places[c], places[d], sides)
