@@ -1,9 +1,10 @@
 // Draws the plan as it's seen from below, with north at the top.
 import markup
 import vectors { Vec2, vec2 }
+import ./bounds { Bounds }
 import ./niches { Part }
 import ./plan { Cell, Edge }
-import ./sheet { Bounds, Picture, Pixel, number }
+import ./sheet { Picture, Pixel, number }
 import ./vault { Elevation, Vault }
 
 // In pixels. A large plan gets a larger page, so that its labels can still be read.

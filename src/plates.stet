@@ -2,10 +2,10 @@
 // cut out.
 import graph
 import vectors { Vec2, vec2 }
+import ./bounds { Bounds }
 import ./niches { Kind, Part }
 import ./outlines { Outline, Side }
 import ./scale { Scale }
-import ./sheet { Bounds }
 import ./vault { Vault }
 
 // The wood all around the plan, in millimeters.

@@ -32,21 +32,6 @@ pub fn label(at: Pixel, text: Str) -> Html {
   "<text x='{number(at.x)}' y='{number(at.y)}'>{text}</text>\n"
 }
 
-// The smallest upright rectangle around some points.
-pub data Bounds { low: Vec2<F64>, high: Vec2<F64> }
-
-pub fn Bounds.new(points: [Vec2<F64>]) -> Bounds {
-  var low = points[0], high = points[0]
-  for point in points {
-    low = low.min(point)
-    high = high.max(point)
-  }
-
-  Bounds { low, high }
-}
-
-pub fn Bounds.size(self) -> Vec2<F64> { @high - @low }
-
 // `body` is drawn from (0, 0) to `size`. The notes go below the table of parts.
 pub data Picture { title: Text, size: Pixel, body: Html, notes: List<Text> = [] }
 

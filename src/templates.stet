@@ -2,9 +2,9 @@
 import markup
 import math { pi }
 import vectors { vec2 }
+import ./bounds { Bounds }
 import ./niches { Kind, Part }
 import ./scale { Scale }
-import ./sheet { Bounds }
 import ./surface
 import ./tally { Tally }
 import ./true_size { Spot, label, letter_width, number, points }

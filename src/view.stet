@@ -3,11 +3,12 @@ import markup
 import math { tau }
 import shading { Rgb }
 import vectors { Vec2, vec2, vec3 }
+import ./bounds { Bounds }
 import ./lattice
 import ./niches { Part }
 import ./plan { Plan }
 import ./scale { Scale }
-import ./sheet { Bounds, Picture, Pixel }
+import ./sheet { Picture, Pixel }
 import ./surface { Facet, Location }
 import ./vault { Vault }
 
