@@ -1,5 +1,6 @@
 // Finds cells that don't fit together edge to edge.
-import ./lattice { Direction, Point, Surd }
+import ./extent { Extent }
+import ./lattice { Direction, Point }
 
 // `partial_edge` means that a corner of one cell is partway along an edge of the other.
 pub type Fault = overlap | partial_edge
@@ -7,32 +8,19 @@ pub type Fault = overlap | partial_edge
 // `earlier` and `later` are indexes of cells.
 pub data Misfit { fault: Fault, earlier: Int, later: Int }
 
-data Span { low: Surd, high: Surd }
-
-// Every side is at right angles to one of these, so a cell is just where its four spans cross.
+// Every side is at right angles to one of these, so a cell is just where its four extents cross.
 const axes: [Direction; 4] = [:east, :northeast, :north, :northwest]
 
-data MeasuredCell { corners: [Point; 4], spans: List<Span> }
+data MeasuredCell { corners: [Point; 4], extents: List<Extent> }
 
 fn MeasuredCell.new(corners: [Point; 4]) -> MeasuredCell {
-  MeasuredCell { corners, spans: axes.map(axis => span_along(axis, corners)) }
-}
-
-fn span_along(axis: Direction, corners: [Point; 4]) -> Span {
-  var low = corners[0].reach(axis), high = low
-  for corner in corners {
-    reach = corner.reach(axis)
-    if reach.is_below(low) { low = reach }
-    if high.is_below(reach) { high = reach }
-  }
-
-  Span { low, high }
+  MeasuredCell { corners, extents: axes.map(axis => Extent(corners, axis)) }
 }
 
 fn MeasuredCell.overlaps(self, other: MeasuredCell) -> Bool {
-  for i, span in @spans {
-    if not span.low.is_below(other.spans[i].high) { return false }
-    if not other.spans[i].low.is_below(span.high) { return false }
+  for i, extent in @extents {
+    if not extent.low.is_below(other.extents[i].high) { return false }
+    if not other.extents[i].low.is_below(extent.high) { return false }
   }
 
   true
@@ -40,9 +28,9 @@ fn MeasuredCell.overlaps(self, other: MeasuredCell) -> Bool {
 
 // Whether the point is in the cell or on its border, and isn't one of its corners.
 fn MeasuredCell.is_touched_by(self, point: Point) -> Bool {
-  for i, span in @spans {
+  for i, extent in @extents {
     reach = point.reach(axes[i])
-    if reach.is_below(span.low) or span.high.is_below(reach) { return false }
+    if reach.is_below(extent.low) or extent.high.is_below(reach) { return false }
   }
 
   not @corners.has(point)

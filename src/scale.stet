@@ -2,6 +2,7 @@
 part proofs/spanning
 
 import decimal
+import ./extent { Extent, a_sum_needs_a_positive, is_at_most }
 import ./lattice { Direction, Reach, Surd, is_positive }
 import ./plan { Plan, Vertex }
 import ./wedge { Refusal, Tenths }
@@ -72,7 +73,8 @@ fn longest_edge(plan: Plan, span: Tenths) -> Tenths? {
     exceeds(plan, 10, span)
   }
 
-  (width, depth) = (Extent(plan.vertices, :east), Extent(plan.vertices, :north))
+  points = plan.vertices.map(vertex => vertex.at)
+  (width, depth) = (Extent(points, :east), Extent(points, :north))
   proof only_the_ends_matter(width, plan.vertices, :east, span)
   proof only_the_ends_matter(depth, plan.vertices, :north, span)
   var longest = 9, too_long = span + 1
@@ -84,38 +86,22 @@ fn longest_edge(plan: Plan, span: Tenths) -> Tenths? {
     invariant too_long == span + 1 or exceeds(plan, too_long, span)
 
     edge = (longest + too_long) / 2
-    if width.fits(edge, span) and depth.fits(edge, span) { longest = edge } else { too_long = edge }
+    if fits(width, edge, span) and fits(depth, edge, span) {
+      longest = edge
+    } else {
+      too_long = edge
+    }
   }
 
   Tenths.of(longest)
 }
 
-// The least and the most that a plan reaches in one direction.
-data Extent { low: Surd, high: Surd }
-
-fn Extent.new(vertices: [Vertex], axis: Direction) -> Extent {
-  claim result.is_around(vertices, axis)
-
-  var low = vertices[0].at.reach(axis), high = low
-  for done, vertex in vertices {
-    invariant Extent { low, high }.is_around(vertices[..max(done, 1)], axis)
-
-    reach = vertex.at.reach(axis)
-    proof order_carries_over(reach.exact(), low.exact())
-    proof order_carries_over(high.exact(), reach.exact())
-    if reach.is_below(low) { low = reach }
-    if high.is_below(reach) { high = reach }
-  }
-
-  Extent { low, high }
-}
-
-fn Extent.fits(self, edge: Int, span: Tenths) -> Bool {
-  claim result == not is_too_far(@low.exact(), @high.exact(), edge, span)
+fn fits(extent: Extent, edge: Int, span: Tenths) -> Bool {
+  claim result == not is_too_far(extent.low.exact(), extent.high.exact(), edge, span)
 
   length = Surd {
-    whole: (@high.whole - @low.whole) * edge,
-    roots: (@high.roots - @low.roots) * edge,
+    whole: (extent.high.whole - extent.low.whole) * edge,
+    roots: (extent.high.roots - extent.low.roots) * edge,
   }
 
   not Surd { whole: 4 * span, roots: 0 }.is_below(length)
