@@ -119,30 +119,6 @@ spec fn fits(part: Part, frame: Frame) -> Bool {
   }
 }
 
-spec fn has_part(parts: [Part], kind: Kind, tier: Int) -> Bool {
-  any part in parts { part.kind == kind and part.tier == tier }
-}
-
-// A turned copy of a cell may start at any corner, and gets the same parts.
-pub proof fn turned_cells_match(frame: Frame, turned: Frame) {
-  require turned.heights == [frame.heights[1], frame.heights[2], frame.heights[3], frame.heights[0]]
-  require turned.angle == 4 - frame.angle
-  claim turned.parts().size == frame.parts().size
-  claim every part in frame.parts() { has_part(turned.parts(), part.kind, part.tier) }
-}
-
-// So does a mirrored copy, except that a slanting cove slants the other way.
-pub proof fn mirrored_cells_match(frame: Frame, mirrored: Frame) {
-  require mirrored.heights
-    == [frame.heights[0], frame.heights[3], frame.heights[2], frame.heights[1]]
-  require mirrored.angle == frame.angle
-  claim mirrored.parts().size == frame.parts().size
-  claim every part in frame.parts() {
-    spec angle = if part.kind.form is :cove { 4 - part.kind.angle } else { part.kind.angle }
-    has_part(mirrored.parts(), Kind { ..part.kind, angle }, part.tier)
-  }
-}
-
 // Whether `image` is the frame, with its first corner moved to `shift`, and perhaps mirrored.
 pub spec fn is_copy(frame: Frame, image: Frame, shift: Int, is_mirrored: Bool) -> Bool {
   image.angle == (if shift % 2 == 0 { frame.angle } else { 4 - frame.angle }) and every i in 0..4 {
@@ -173,6 +149,8 @@ pub spec fn do_match(parts: [Part], images: [Part], is_mirrored: Bool) -> Bool {
   }
 }
 
+// A copy of a cell may start at any corner, and gets the same parts, except that a slanting cove
+// slants the other way in a mirror.
 pub proof fn copied_frames_match(
   frame: Frame,
   parts: [Part],
