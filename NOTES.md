@@ -34,14 +34,13 @@ My markings are my `rise`, `level` and `height` lines, and their copies by the s
 - A refusal names a cell by its line, and by its corners in counterclockwise order, however they were written. A cell that repeats an earlier one is named as a copy of that.
 
 ### Heights and tiers
-- If several corners are equally far from the center, heights are measured from the one that the cells mention first, and from its copies.
 - Tier n lies between the heights n - 1 and n, and a flat panel counts in the tier below it. So a point that hangs below the outermost corner has a negative height, and there can be a tier 0 or -1.
 - The same file always gives the same vault, but the free heights may change if its cells are put in another order, as they are when a cell's copy is written above it.
 - Once one `height` line has moved a point, fixing another where it then lies can still change the parts.
 
 ### Drawings, plates and templates
 - A vault that doesn't go all the way around is turned in the view, so that its inside faces the eye. It goes all the way around if there's a cell in every direction from the center, besides those that touch the center. Then the view has north at the top, as the plan always does.
-- A gap with cells all around it is an opening, even if some of those cells only touch at a corner.
+- A gap is an opening even if some of the cells around it only touch at a corner.
 - No cut crosses another, or passes through a point twice. Two holes that touch at a corner get a path each.
 - A mark's lettering shrinks to fit on its wood, however small that makes it.
 - Each figure goes on the first page of templates that has room for it, and none is turned to fit the paper. A lone page says "page 1 of 1".

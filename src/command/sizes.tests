@@ -4,7 +4,7 @@ import server/scenarios { CommandResult, read_file, run_command, write_file }
 import ../main { with_wedge }
 import ../printouts { Printout }
 import ../report
-import ../samples { dome, example_star, pendant, room, skylight, star, usual_size }
+import ../samples { dome, example_star, pendant, room, sized_star, skylight, star, usual_size }
 import ../sketches { Recipe }
 import ../stages { vault_of }
 import ../wedge { Tenths }
@@ -27,6 +27,18 @@ test "a size adds the plates to the report" with scenarios {
         0    0.0  480.0      0
     """
   expect_plates(example_star, usual_size, plates)
+}
+
+const sized_example: Str = embed "../../examples/sized_star.wedge"
+
+test "README.md's example is the sized star, and saves the files that it lists" with scenarios {
+  with_wedge(sized_star, () => {
+    write_file("example", sized_example)
+    expect run_command("example out/star") == run_command("in other")
+    for name in ["plan", "view", "plate0", "plate1", "plate2", "templates"] {
+      expect read_file("out/star/{name}.svg") is not none
+    }
+  })
 }
 
 test "the dome's plates are reported for a span" with scenarios {
