@@ -45,9 +45,7 @@ pub fn choose(plan: Plan, leeway: Leeway) -> List<Height> {
   })
 
   around = neighborhoods(tiles, leeway)
-  candidates = pitches.map(pitch => improve(leeway.fit(cone(plan, pitch)), around, leeway))
-  best = candidates.max_by(by_orbit => tiles.sum(tile => tile.merit(by_orbit)))
-    else panic("there is a pitch")
+  best = best_cone(plan, tiles, around, leeway)
 
   // It's the lift that keeps points from hanging. The cells around those that it moved then get
   // another look, which can't undo it.
@@ -78,6 +76,16 @@ fn neighborhoods(tiles: [Tile], leeway: Leeway) -> List<Neighborhood> {
   }
 
   around
+}
+
+// Improves a cone of each pitch, and returns the one that ends up with the most merit.
+fn best_cone(plan: Plan, tiles: [Tile], around: [Neighborhood], leeway: Leeway) -> List<Height> {
+  proved require has_every_bound(around, leeway)
+  claim leeway.allows(result)
+
+  candidates = pitches.map(pitch => improve(leeway.fit(cone(plan, pitch)), around, leeway))
+  candidates.max_by(by_orbit => tiles.sum(tile => tile.merit(by_orbit)))
+    else panic("there is a pitch")
 }
 
 fn cone(plan: Plan, pitch: F64) -> List<Height> {
